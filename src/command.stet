@@ -1,0 +1,40 @@
+// What players can type. They count stations from 1, and a Command counts from 0.
+
+const max_name_size = 16
+
+pub type Command = join(name: Text, station: Size?) | leave | help | quit
+
+pub type Mistake = unknown_command | bad_name | bad_number | unprintable
+
+pub fn parse(input: [u8]) -> Command {
+  text = input.utf8() else fail Mistake.unprintable
+  lowered = text.lower_ascii()
+  match lowered.words().list() {
+    ["join", _] => :join(parse_name(text), none)
+    ["join", _, station] => :join(parse_name(text), parse_ordinal(station))
+    ["join", ..] => fail Mistake.bad_name
+    ["leave"] => :leave
+    ["help" | "?"] => :help
+    ["quit"] => :quit
+    else => fail Mistake.unknown_command
+  }
+}
+
+// Reads the second word as it was typed. Everyone sees it, so it mustn't pass for anything else.
+fn parse_name(text: Str) -> Text {
+  name = text.words().get(1) else fail Mistake.bad_name
+  is_plain = name.bytes.all(byte => byte.is_letter() or byte.is_digit())
+  if not is_plain or name.size > max_name_size { fail Mistake.bad_name }
+  name
+}
+
+fn parse_ordinal(word: Str) -> Size {
+  number = parse_number(word)
+  if number == 0 { fail Mistake.bad_number }
+  number - 1
+}
+
+fn parse_number(word: Str) -> Size {
+  number = word.parse_digits(10) else fail Mistake.bad_number
+  Size.of(number) else fail Mistake.bad_number
+}

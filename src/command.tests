@@ -1,0 +1,17 @@
+test "case and spacing don't matter, but a name keeps its case" {
+  expect parse("  JOIN\tAnn  3 ") == :join("Ann", 2)
+  expect parse("join ann") == :join("ann", none)
+}
+
+test "a name is one short, plain word" {
+  name = each("", "a:b", "é", "a b c", "abcdefghijklmnopq")
+  expect parse("join {name}") fails :bad_name
+}
+
+test "stations count from 1" {
+  expect parse("join ann {each("0", "-1", "x", "99999999999999999999")}") fails :bad_number
+}
+
+test "any bytes are a command or a mistake" (input: List<u8>) {
+  _ = parse(input) catch _ { return }
+}

@@ -1,0 +1,51 @@
+// The state that all connections share. It runs each command on the line, and tells those whom it
+// concerns. A change runs on a draft, so a command that's refused partway changes nothing.
+import shared_state { SharedState, Tx, Visitor }
+import ./command { Command }
+import ./guests { Guests }
+import ./line { GuestId, Line, Packer, Refusal, StationCount }
+import ./wording
+
+pub shared port Shared = SharedState<Game>
+
+pub type Game { line: Line, pub guests: Guests }
+
+fn Game.visit_tables(edit self, edit visitor: Visitor) { @guests.visit_tables(edit visitor) }
+
+pub fn share(station_count: StationCount) -> SharedState<Game> {
+  shared_state.new(Game { line: Line(station_count), guests: Guests() }, Game.visit_tables)
+}
+
+pub fn Game.connect(edit self, edit tx: Tx) -> GuestId {
+  guest = @guests.add()
+  @guests.tell(edit tx, guest, wording.welcome)
+  guest
+}
+
+pub fn Game.disconnect(edit self, edit tx: Tx, guest: GuestId) {
+  if @line.station_of(guest) is some(at) { @leave(edit tx, at) }
+  @guests.remove(guest)
+}
+
+pub fn Game.run(edit self, edit tx: Tx, guest: GuestId, request: Command) {
+  match request {
+    :join(name, wanted) => @join(edit tx, Packer { guest, name }, wanted)
+    :leave => @leave(edit tx, @station_of(guest))
+    :help => @guests.tell(edit tx, guest, wording.help)
+    :quit => @guests.show_out(edit tx, guest)
+  }
+}
+
+fn Game.station_of(self, guest: GuestId) -> Size {
+  @line.station_of(guest) else fail Refusal.not_joined
+}
+
+fn Game.join(edit self, edit tx: Tx, packer: Packer, wanted: Size?) {
+  at = @line.join(packer, wanted)
+  @guests.announce(edit tx, "* {packer.name} steps up to station {at + 1}.")
+}
+
+fn Game.leave(edit self, edit tx: Tx, at: Size) {
+  @guests.announce(edit tx, "* {@line.name_at(at)} leaves station {at + 1}.")
+  @line.leave(at)
+}

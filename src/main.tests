@@ -1,0 +1,73 @@
+// These tests run the real main on a simulated network and clock.
+import tasks
+import server/scenarios { checkpoint, close, send_sigterm, wait, write_bytes }
+
+fn with_server(scenario: fn()) {
+  scenarios.run(main, settings: ["--listen", "127.0.0.1:8090", "--stations", "3"], scenario)
+}
+
+// Sends a line on the named connection, and returns all that has arrived since the last call.
+fn send(connection: Str, text: Str) -> Text {
+  write_bytes(connection, "{text}\n", 1s).bytes().utf8_lossy()
+}
+
+fn receive(connection: Str) -> Text { write_bytes(connection, "", 100ms).bytes().utf8_lossy() }
+
+test "players join and leave at will" with scenarios {
+  with_server(() => {
+    expect receive("ann").starts_with("DOWN THE CHOCOLATE BELT\n")
+    expect send("ann", "leave") == "? You need a station first. Type `join NAME`.\n"
+    expect send("ann", "join ann 2").starts_with("* ann steps up to station 2.\n")
+    expect send("ann", "join anna").starts_with("? You have a station.")
+    expect send("bob", "join ANN").ends_with("? Someone on the line has that name.\n")
+    expect send("bob", "join bob 2") == "? Someone is at that station.\n"
+    expect send("bob", "join bob 4") == "? The line isn't that long.\n"
+    expect send("ann", "leave") == "* ann leaves station 2.\n"
+    expect send("bob", "join bob 2\r").contains("* bob steps up to station 2.\n")
+  })
+}
+
+test "players who join at once get a station each, until the line is full" with scenarios {
+  with_server(() => {
+    replies = simulate(only: [], () => tasks.map_index(4, i => send("p{i}", "join p{i}")))
+    expect replies.count(reply => reply.contains("? Every station is taken.")) == 1
+    for station in 1..=3 {
+      expect [0, 1, 2, 3].count(i => replies[i].contains("p{i} steps up to station {station}")) == 1
+    }
+  })
+}
+
+test "a station is freed however its connection ends" with scenarios {
+  with_server(() => {
+    _ = send("ann", "join ann")
+    wait(10m)
+    _ = send("bob", "help")
+    match each(0..4) {
+      0 => close("ann")
+      1 => expect send("ann", "quit").ends_with("Goodbye.\n")
+      2 => expect send("ann", "x".repeat(600)).ends_with("That line is too long. Goodbye.\n")
+      else => wait(6m)
+    }
+
+    expect receive("bob") == "* ann leaves station 1.\n"
+  })
+}
+
+test "a typo is forgiven, but a web page can't play" with scenarios {
+  with_server(() => {
+    expect send("ann", "jion ann").ends_with("? That isn't a command. Try `help`.\n")
+    expect write_bytes("page", "POST / HTTP/1.1\r\nHost: a\r\n\r\njoin page\n", 1s).is_closed()
+    expect send("ann", "join ann").starts_with("* ann steps up to station 1.\n")
+  })
+}
+
+test "a shutdown says goodbye, and doesn't wait for the players" with scenarios {
+  with_server(() => {
+    _ = send("ann", "join ann")
+    since = checkpoint()
+    send_sigterm()
+    expect since.exit_codes() == [0]
+    expect checkpoint().at - since.at < 1000
+    expect receive("ann") == "The factory is closing. Goodbye.\n"
+  })
+}

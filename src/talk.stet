@@ -1,0 +1,65 @@
+// Handles one connection: it sends what's in the guest's outbox, and runs each line that they type.
+import net
+import shared_state
+import server/listener
+import ./command
+import ./game { Shared }
+import ./guests
+import ./line { GuestId }
+import ./wording
+
+const max_line_size = 512
+
+pub const options: listener.Options = listener.Options {
+  max_connections: 1000,
+  files_per_connection: 0,
+  memory_per_connection: 3 * guests.max_outbox_size,
+  idle_timeout: 15m,  // so that someone who has walked away gives up their station
+  shutdown_timeout: 4s,
+}
+
+// However the connection ends, its Visit is dropped, and that frees the guest's station.
+unique type Visit { guest: GuestId } cleanup disconnect(guest)
+
+fn disconnect(guest: GuestId) {
+  shared_state.change(Shared, (state, tx) => state.disconnect(edit tx, guest))
+}
+
+pub fn handle_connection(edit connection: listener.Connection) {
+  visit = Visit { guest: shared_state.change(Shared, (state, tx) => state.connect(edit tx)) }
+  loop {
+    outbox = shared_state.change(Shared, (state, _) => state.guests.take_outbox(visit.guest))
+    connection.send(outbox.text)
+    if outbox.is_last { return }
+
+    connection.mark_idle()
+    input = connection.read_line_or(
+      max_line_size,
+      guests.doorbell(visit.guest),
+      () => shared_state.read(Shared, state => state.guests.has_output(visit.guest)),
+    ) else continue
+    obey(visit.guest, input)
+  }
+}
+
+fn obey(guest: GuestId, input: [u8]) {
+  request = command.parse(input) catch mistake { return refuse(guest, wording.mistake(mistake)) }
+  shared_state.change(Shared, (state, tx) => state.run(edit tx, guest, request)) catch refusal {
+    refuse(guest, wording.refusal(refusal))
+  }
+}
+
+fn refuse(guest: GuestId, reason: Str) {
+  shared_state.change(Shared, (state, tx) => state.guests.tell(edit tx, guest, "? {reason}"))
+}
+
+// The listener calls this whenever a connection ends, unless handle_connection returned normally.
+pub fn send_goodbye(socket: net.Conn, reason: listener.EndReason) {
+  match reason {
+    :full => _ = Net.write(socket, "The factory is full. Try again later.\n")
+    :draining => _ = Net.write(socket, "The factory is closing. Goodbye.\n")
+    :idle => _ = Net.write(socket, "You've been silent for too long. Goodbye.\n")
+    :too_long => _ = Net.write(socket, "That line is too long. Goodbye.\n")
+    :stopped(_) | :closed | :aborted => {}
+  }
+}

@@ -1,0 +1,31 @@
+// The fixed things that the server says.
+import ./command { Mistake }
+import ./line { Refusal }
+
+pub const welcome = """
+  DOWN THE CHOCOLATE BELT
+  Pack boxes from the belt, and spare a thought for the people farther along.
+  Type `join NAME` to take a station, or `help`.
+  """
+
+pub const help = """
+  join NAME [STATION]  take a station
+  leave                give up your station, and watch
+  quit                 hang up
+  """
+
+pub table mistake(kind: Mistake) -> Str {
+  :unknown_command => "That isn't a command. Try `help`."
+  :bad_name        => "Type `join NAME`, with a name of up to 16 letters (a to z) or digits."
+  :bad_number      => "That isn't a number you can use there. Try `help`."
+  :unprintable     => "That has characters that can't be shown."
+}
+
+pub table refusal(kind: Refusal) -> Str {
+  :not_joined      => "You need a station first. Type `join NAME`."
+  :already_joined  => "You have a station. To move, `leave` it first."
+  :name_taken      => "Someone on the line has that name."
+  :no_such_station => "The line isn't that long."
+  :station_taken   => "Someone is at that station."
+  :line_full       => "Every station is taken. You'll hear when someone leaves."
+}
