@@ -2,7 +2,7 @@
 
 const max_name_size = 16
 
-pub type Command = join(name: Text, station: Size?) | leave | help | quit
+pub type Command = join(name: Text, station: Size?) | leave | look | help | quit
 
 pub type Mistake = unknown_command | bad_name | bad_number | unprintable
 
@@ -14,6 +14,7 @@ pub fn parse(input: [u8]) -> Command {
     ["join", _, station] => :join(parse_name(text), parse_ordinal(station))
     ["join", ..] => fail Mistake.bad_name
     ["leave"] => :leave
+    [] | ["look" | "l"] => :look
     ["help" | "?"] => :help
     ["quit"] => :quit
     else => fail Mistake.unknown_command

@@ -1,19 +1,48 @@
 // The state that all connections share. It runs each command on the line, and tells those whom it
 // concerns. A change runs on a draft, so a command that's refused partway changes nothing.
 import shared_state { SharedState, Tx, Visitor }
+import tasks
 import ./command { Command }
 import ./guests { Guests }
+import ./kitchen { Kitchen }
 import ./line { GuestId, Line, Packer, Refusal, StationCount }
+import ./view
 import ./wording
 
 pub shared port Shared = SharedState<Game>
 
-pub type Game { line: Line, pub guests: Guests }
+pub type Game { line: Line, kitchen: Kitchen, pub guests: Guests }
 
 fn Game.visit_tables(edit self, edit visitor: Visitor) { @guests.visit_tables(edit visitor) }
 
-pub fn share(station_count: StationCount) -> SharedState<Game> {
-  shared_state.new(Game { line: Line(station_count), guests: Guests() }, Game.visit_tables)
+pub fn share(station_count: StationCount, seed: Int) -> SharedState<Game> {
+  var kitchen = Kitchen(seed), line = Line(station_count)
+
+  // The belt starts full, so that the last station doesn't wait minutes for its first piece.
+  tray_count = line.belt.size
+  for _ in 0..tray_count { line.step(kitchen.make_chocolate()) }
+
+  shared_state.new(Game { line, kitchen, guests: Guests() }, Game.visit_tables)
+}
+
+// Keeps the belt moving until the server shuts down.
+pub fn drive_belt() {
+  while tasks.sleep(shared_state.read(Shared, state => state.line.step_time())) is :woke {
+    tasks.isolated(
+      () => shared_state.change(Shared, (state, tx) => state.step(edit tx))
+    ) catch why {
+      Log.line("the belt missed a step: {why}")
+    }
+  }
+}
+
+fn Game.step(edit self, edit tx: Tx) {
+  if not @line.is_staffed() { return }
+  @line.step(@kitchen.make_chocolate())
+  for at, station in @line.stations {
+    packer = station.packer else continue
+    @guests.tell(edit tx, packer.guest, view.arrival(@line, at))
+  }
 }
 
 pub fn Game.connect(edit self, edit tx: Tx) -> GuestId {
@@ -31,6 +60,7 @@ pub fn Game.run(edit self, edit tx: Tx, guest: GuestId, request: Command) {
   match request {
     :join(name, wanted) => @join(edit tx, Packer { guest, name }, wanted)
     :leave => @leave(edit tx, @station_of(guest))
+    :look => @guests.tell(edit tx, guest, view.station(@line, @station_of(guest)))
     :help => @guests.tell(edit tx, guest, wording.help)
     :quit => @guests.show_out(edit tx, guest)
   }
@@ -43,6 +73,7 @@ fn Game.station_of(self, guest: GuestId) -> Size {
 fn Game.join(edit self, edit tx: Tx, packer: Packer, wanted: Size?) {
   at = @line.join(packer, wanted)
   @guests.announce(edit tx, "* {packer.name} steps up to station {at + 1}.")
+  @guests.tell(edit tx, packer.guest, view.station(@line, at))
 }
 
 fn Game.leave(edit self, edit tx: Tx, at: Size) {

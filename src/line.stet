@@ -1,5 +1,12 @@
-// The packing line and its rules. Stations count from 0, starting at the kitchen.
+// The packing line and its rules. Stations and belt positions count from 0, at the kitchen's end.
+import ./chocolate { Chocolate }
 
+// How many trays a packer can reach. As many again lie between the kitchen and the first station.
+pub const reach = 5
+const tray_numbers = 100
+const steps_per_minute = 15
+
+// On a longer line, two trays would have the same number.
 pub type StationCount = Int where 1 <= it <= 19
 
 // Identifies a connection, whether or not it has a station.
@@ -17,10 +24,44 @@ pub type Refusal =
   | station_taken
   | line_full
 
-pub type Line { pub readonly stations: List<Station> }
+// Chocolates that only need counting.
+pub type Pile { pub readonly count: Size = 0 }
+
+fn Pile.add(edit self, _piece: Chocolate) { @count += 1 }
+
+pub type Line {
+  pub readonly stations: List<Station>,
+  pub readonly belt: List<Chocolate?>,  // what's on the tray at each position
+  pub readonly made: Pile = Pile {},    // all that has left the kitchen
+  pub readonly floor: Pile = Pile {},
+}
+  claim @belt.size == reach * (@stations.size + 1)
+
+// A station reaches the positions in `reach_start(at)..reach_end(at)`.
+pub fn reach_start(at: Size) -> Size { reach * (at + 1) }
+pub fn reach_end(at: Size) -> Size { reach * (at + 2) }
 
 pub fn Line.new(station_count: StationCount) -> Line {
-  Line { stations: List.filled(station_count, Station {}) }
+  Line {
+    stations: List.filled(station_count, Station {}),
+    belt: List.filled(reach_end(station_count - 1), none),
+  }
+}
+
+// Moves every tray along by one. The last one tips onto the floor, and `fresh` rides the first.
+pub fn Line.step(edit self, fresh: Chocolate) {
+  if @belt.remove(@belt.size - 1) is some(fallen) { @floor.add(fallen) }
+  @belt.insert(0, fresh)
+  @made.add(fresh)
+}
+
+pub fn Line.step_time(self) -> Duration { 1m / steps_per_minute }
+
+pub fn Line.is_staffed(self) -> Bool { @stations.any(station => station.packer is not none) }
+
+// A tray keeps its number as it moves, so a command that's typed late can't get the wrong piece.
+pub fn Line.tray_number(self, position: Size) -> Int {
+  (@made.count - position).floor_mod(tray_numbers)
 }
 
 pub fn Line.station_of(self, guest: GuestId) -> Size? {

@@ -3,7 +3,11 @@ import tasks
 import server/scenarios { checkpoint, close, send_sigterm, wait, write_bytes }
 
 fn with_server(scenario: fn()) {
-  scenarios.run(main, settings: ["--listen", "127.0.0.1:8090", "--stations", "3"], scenario)
+  scenarios.run(
+    main,
+    settings: ["--listen", "127.0.0.1:8090", "--stations", "3", "--seed", "1"],
+    scenario,
+  )
 }
 
 // Sends a line on the named connection, and returns all that has arrived since the last call.
@@ -69,5 +73,16 @@ test "a shutdown says goodbye, and doesn't wait for the players" with scenarios 
     expect since.exit_codes() == [0]
     expect checkpoint().at - since.at < 1000
     expect receive("ann") == "The factory is closing. Goodbye.\n"
+  })
+}
+
+test "the belt brings a tray every four seconds, and rests while the line is empty" with scenarios {
+  with_server(() => {
+    wait(1m)
+    expect send("ann", "join ann").contains("In reach:\n  #15 ")
+    wait(8s)
+    arrivals = receive("ann")
+    expect arrivals.lines().map(row => row.first_bytes(5)) == ["> #16", "> #17"]
+    expect send("ann", "").contains("In reach:\n  #17 ")
   })
 }

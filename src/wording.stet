@@ -10,6 +10,7 @@ pub const welcome = """
 
 pub const help = """
   join NAME [STATION]  take a station
+  look (l, or Enter)   see your station
   leave                give up your station, and watch
   quit                 hang up
   """
