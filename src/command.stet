@@ -2,7 +2,10 @@
 
 const max_name_size = 16
 
-pub type Command = join(name: Text, station: Size?) | leave | look | help | quit
+pub type Command = join(name: Text, station: Size?) | leave | look | move(Move) | help | quit
+
+// What a packer does with their hands.
+pub type Move = pick_up(tray: Int) | put_back | eat | drop
 
 pub type Mistake = unknown_command | bad_name | bad_number | unprintable
 
@@ -15,6 +18,10 @@ pub fn parse(input: [u8]) -> Command {
     ["join", ..] => fail Mistake.bad_name
     ["leave"] => :leave
     [] | ["look" | "l"] => :look
+    ["take" | "t", tray] => :move(:pick_up(parse_tray(tray)))
+    ["return" | "r"] => :move(:put_back)
+    ["eat"] => :move(:eat)
+    ["drop"] => :move(:drop)
     ["help" | "?"] => :help
     ["quit"] => :quit
     else => fail Mistake.unknown_command
@@ -28,6 +35,8 @@ fn parse_name(text: Str) -> Text {
   if not is_plain or name.size > max_name_size { fail Mistake.bad_name }
   name
 }
+
+fn parse_tray(word: Str) -> Size { parse_number(word.trim_prefix("#")) }
 
 fn parse_ordinal(word: Str) -> Size {
   number = parse_number(word)

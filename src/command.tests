@@ -15,3 +15,7 @@ test "stations count from 1" {
 test "any bytes are a command or a mistake" (input: List<u8>) {
   _ = parse(input) catch _ { return }
 }
+
+test "a tray can be typed as it's shown" {
+  expect parse(each("take #07", "t 7")) == :move(:pick_up(7))
+}

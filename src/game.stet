@@ -2,7 +2,7 @@
 // concerns. A change runs on a draft, so a command that's refused partway changes nothing.
 import shared_state { SharedState, Tx, Visitor }
 import tasks
-import ./command { Command }
+import ./command { Command, Move }
 import ./guests { Guests }
 import ./kitchen { Kitchen }
 import ./line { GuestId, Line, Packer, Refusal, StationCount }
@@ -61,6 +61,7 @@ pub fn Game.run(edit self, edit tx: Tx, guest: GuestId, request: Command) {
     :join(name, wanted) => @join(edit tx, Packer { guest, name }, wanted)
     :leave => @leave(edit tx, @station_of(guest))
     :look => @guests.tell(edit tx, guest, view.station(@line, @station_of(guest)))
+    :move(move) => @move(edit tx, guest, move)
     :help => @guests.tell(edit tx, guest, wording.help)
     :quit => @guests.show_out(edit tx, guest)
   }
@@ -79,4 +80,22 @@ fn Game.join(edit self, edit tx: Tx, packer: Packer, wanted: Size?) {
 fn Game.leave(edit self, edit tx: Tx, at: Size) {
   @guests.announce(edit tx, "* {@line.name_at(at)} leaves station {at + 1}.")
   @line.leave(at)
+}
+
+fn Game.move(edit self, edit tx: Tx, guest: GuestId, move: Move) {
+  at = @station_of(guest)
+  reply: Text = match move {
+    :pick_up(tray) => {
+      _ = @line.pick_up(at, tray)
+      view.hand(@line, at)
+    }
+    :put_back => {
+      position = @line.put_back(at)
+      "It rides on as {view.tray(@line, position)}."
+    }
+    :eat => "You eat the {@line.eat(at).name()}. Nobody saw."
+    :drop => "The {@line.drop(at).name()} rolls under the belt."
+  }
+
+  @guests.tell(edit tx, guest, reply)
 }

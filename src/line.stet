@@ -13,7 +13,7 @@ pub type StationCount = Int where 1 <= it <= 19
 pub type GuestId = Int
 
 pub data Packer { guest: GuestId, name: Text }
-pub data Station { packer: Packer? = none }
+pub data Station { packer: Packer? = none, hand: Chocolate? = none }
 
 // Why the line won't do what a player asked.
 pub type Refusal =
@@ -23,19 +23,49 @@ pub type Refusal =
   | no_such_station
   | station_taken
   | line_full
+  | out_of_reach
+  | tray_empty
+  | no_empty_tray
+  | hand_full
+  | hand_empty
 
-// Chocolates that only need counting.
-pub type Pile { pub readonly count: Size = 0 }
+// Chocolates that only need counting. Just the proofs know which ones they are.
+pub type Pile { pub readonly count: Size = 0, pieces: ProofOnly<List<Chocolate>> = proof_only([]) }
+  claim @count == @pieces.size
 
-fn Pile.add(edit self, _piece: Chocolate) { @count += 1 }
+fn Pile.add(edit self, piece: Chocolate) {
+  @count += 1
+  @pieces = proof_only(@pieces + [piece])
+}
+
+spec fn Pile.copies(self, kind: Chocolate) -> Int { @pieces.count(piece => piece == kind) }
+
+spec fn copies(places: [Chocolate?], kind: Chocolate) -> Int {
+  places.count(place => place == some(kind))
+}
+
+spec fn Station.copies(self, kind: Chocolate) -> Int {
+  if @hand == some(kind) { 1 } else { 0 }
+}
 
 pub type Line {
   pub readonly stations: List<Station>,
   pub readonly belt: List<Chocolate?>,  // what's on the tray at each position
   pub readonly made: Pile = Pile {},    // all that has left the kitchen
+  pub readonly eaten: Pile = Pile {},
   pub readonly floor: Pile = Pile {},
 }
   claim @belt.size == reach * (@stations.size + 1)
+
+  // Everything that leaves the kitchen is somewhere, and nothing is copied or turns into another
+  // kind.
+  claim every kind: Chocolate {
+    @made.copies(kind)
+      == copies(@belt, kind)
+        + @stations.sum(station => station.copies(kind))
+        + @eaten.copies(kind)
+        + @floor.copies(kind)
+  }
 
 // A station reaches the positions in `reach_start(at)..reach_end(at)`.
 pub fn reach_start(at: Size) -> Size { reach * (at + 1) }
@@ -86,8 +116,12 @@ pub fn Line.join(edit self, take packer: Packer, wanted: Size?) -> Size {
   at
 }
 
+// What the packer was holding falls on the floor.
 pub fn Line.leave(edit self, at: Size) {
   require at < @stations.size
+  claim keeps_to_station(old self, self, at)
+
+  if @stations[at].hand.take() is some(piece) { @floor.add(piece) }
 
   @stations[at].packer = none
 }
@@ -95,4 +129,67 @@ pub fn Line.leave(edit self, at: Size) {
 // The name of the packer at a station that has one.
 pub fn Line.name_at(self, at: Size) -> Text {
   @stations[at].packer?.name else panic("the station has no packer")
+}
+
+// Whether a move left the other stations alone, and all of the belt that this one can't reach.
+spec fn keeps_to_station(before: Line, after: Line, at: Int) -> Bool {
+  after.stations.size == before.stations.size
+    and after.belt.size == before.belt.size
+    and (every other, station in before.stations {
+      other == at or after.stations[other] == station
+    })
+    and every position, tray in before.belt {
+      position / reach == at + 1 or after.belt[position] == tray
+    }
+}
+
+// Takes the piece on the tray that has this number, and returns the tray's position.
+pub fn Line.pick_up(edit self, at: Size, number: Int) -> Size {
+  require at < @stations.size
+  claim keeps_to_station(old self, self, at)
+
+  if @stations[at].hand is not none { fail Refusal.hand_full }
+  position = @find_in_reach(at, number) else fail Refusal.out_of_reach
+  if @belt[position] is none { fail Refusal.tray_empty }
+  @stations[at].hand = @belt[position].take()
+  position
+}
+
+fn Line.find_in_reach(self, at: Size, number: Int) -> Size? {
+  for position in reach_start(at)..reach_end(at) {
+    if @tray_number(position) == number { return position }
+  }
+
+  none
+}
+
+// Puts the held piece on the empty tray in reach that's farthest along, and returns its position.
+pub fn Line.put_back(edit self, at: Size) -> Size {
+  require at < @stations.size
+  claim keeps_to_station(old self, self, at)
+
+  if @stations[at].hand is none { fail Refusal.hand_empty }
+  stretch = @belt[reach_start(at)..reach_end(at)]
+  offset = stretch.find_last_where(tray => tray is none) else fail Refusal.no_empty_tray
+  position = reach_start(at) + offset
+  @belt[position] = @stations[at].hand.take()
+  position
+}
+
+pub fn Line.eat(edit self, at: Size) -> Chocolate {
+  require at < @stations.size
+  claim keeps_to_station(old self, self, at)
+
+  piece = @stations[at].hand.take() else fail Refusal.hand_empty
+  @eaten.add(piece)
+  piece
+}
+
+pub fn Line.drop(edit self, at: Size) -> Chocolate {
+  require at < @stations.size
+  claim keeps_to_station(old self, self, at)
+
+  piece = @stations[at].hand.take() else fail Refusal.hand_empty
+  @floor.add(piece)
+  piece
 }

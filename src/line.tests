@@ -23,3 +23,53 @@ test "no two trays share a number, even on the longest belt" {
     expect Set.of(numbers).size == line.belt.size
   }
 }
+
+// Two staffed stations, with a truffle on every tray. The first reaches trays 10 to 6.
+fn truffle_line() -> Line {
+  var line = Line(2)
+  for _ in 0..15 { line.step(truffle) }
+  for guest in 0..2 { _ = line.join(Packer { guest, name: "p{guest}" }, none) }
+  line
+}
+
+test "a packer reaches their own five trays and no others" {
+  var line = truffle_line()
+  number = each(0..17)
+  if 6 <= number <= 10 {
+    expect line.pick_up(0, number) == 15 - number
+    expect line.stations[0].hand == truffle and line.belt[15 - number] is none
+  } else {
+    expect line.pick_up(0, number) fails :out_of_reach
+  }
+}
+
+test "a hand holds one piece, which can be eaten or dropped once" {
+  var line = truffle_line()
+  _ = line.pick_up(0, 10)
+  expect line.pick_up(0, 9) fails :hand_full
+  expect line.eat(0) == truffle
+  expect line.drop(0) fails :hand_empty
+  expect line.pick_up(0, 10) fails :tray_empty
+  expect (line.eaten.count, line.floor.count) == (1, 0)
+  _ = line.pick_up(0, 9)
+  expect line.drop(0) == truffle
+  expect line.eat(0) fails :hand_empty
+  expect (line.eaten.count, line.floor.count) == (1, 1)
+}
+
+test "a piece goes back only on an empty tray in reach" {
+  var line = truffle_line()
+  _ = line.pick_up(0, 6)
+  expect line.put_back(0) == 9 and line.belt[9] == truffle
+  expect line.put_back(0) fails :hand_empty
+  _ = line.pick_up(0, 6)
+  line.step(praline)
+  expect line.put_back(0) fails :no_empty_tray
+}
+
+test "a packer who leaves drops what they hold" {
+  var line = truffle_line()
+  _ = line.pick_up(0, 10)
+  line.leave(0)
+  expect line.stations[0].hand is none and line.floor.count == 1
+}

@@ -86,3 +86,15 @@ test "the belt brings a tray every four seconds, and rests while the line is emp
     expect send("ann", "").contains("In reach:\n  #17 ")
   })
 }
+
+test "a piece taken upstream leaves an empty tray for the next station" with scenarios {
+  with_server(() => {
+    _ = send("ann", "join ann")
+    _ = send("bob", "join bob")
+    expect send("bob", "take 11") == "? That tray isn't in your reach.\n"
+    expect send("ann", "take 11").contains("Hand: ")
+    expect send("ann", "eat").starts_with("You eat the ")
+    wait(4s)
+    expect receive("bob").contains("> #11 -\n")
+  })
+}

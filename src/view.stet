@@ -15,8 +15,11 @@ pub fn station(line: Line, at: Size) -> Text {
     rows.push("  {tray(line, position).pad_end(24)} gone in {steps_left}")
   }
 
+  rows.push(hand(line, at))
   rows.join("\n")
 }
 
 // What a packer is told when a step brings a tray into reach.
 pub fn arrival(line: Line, at: Size) -> Text { "> {tray(line, reach_start(at))}" }
+
+pub fn hand(line: Line, at: Size) -> Text { "Hand: {line.stations[at].hand?.name() else "empty"}" }

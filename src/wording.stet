@@ -11,6 +11,9 @@ pub const welcome = """
 pub const help = """
   join NAME [STATION]  take a station
   look (l, or Enter)   see your station
+  take TRAY (t)        pick a piece off the belt; your hand holds one
+  return (r)           put it on an empty tray, for someone farther along
+  eat, drop            get rid of it
   leave                give up your station, and watch
   quit                 hang up
   """
@@ -29,4 +32,9 @@ pub table refusal(kind: Refusal) -> Str {
   :no_such_station => "The line isn't that long."
   :station_taken   => "Someone is at that station."
   :line_full       => "Every station is taken. You'll hear when someone leaves."
+  :out_of_reach    => "That tray isn't in your reach."
+  :tray_empty      => "That tray is empty."
+  :no_empty_tray   => "There's no empty tray in your reach."
+  :hand_full       => "Your hand is full."
+  :hand_empty      => "You aren't holding anything."
 }
