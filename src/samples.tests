@@ -1,0 +1,24 @@
+// What the tests of several modules share.
+import ./carton { Order, Want }
+import ./chocolate { Chocolate, Coat, Filling, Shape }
+
+// The order in SPEC.md: two dark pieces, no nuts and no matching shapes side by side.
+pub const spec_order = Order {
+  size: 3,
+  wants: [Want { count: 2, quality: :coat(:dark) }],
+  banned: :filling(:nut),
+  apart: :shape,
+}
+
+// Reads a list such as "dark nut heart, -", where a dash is an empty place.
+pub fn places(text: Str) -> List<Chocolate?> { text.split(',').map(part => place(part)) }
+
+fn place(text: Str) -> Chocolate? {
+  if text.trim() == "-" { return none }
+  [coat, filling, shape] = text.words().list() else panic("a chocolate has three words")
+  Chocolate {
+    coat: Coat.from_name(coat) else panic("no such coat"),
+    filling: Filling.from_name(filling) else panic("no such filling"),
+    shape: Shape.from_name(shape) else panic("no such shape"),
+  }
+}
