@@ -5,7 +5,15 @@ const max_name_size = 16
 pub type Command = join(name: Text, station: Size?) | leave | look | move(Move) | help | quit
 
 // What a packer does with their hands.
-pub type Move = pick_up(tray: Int) | put_back | eat | drop
+pub type Move =
+  | pick_up(tray: Int)
+  | put_back
+  | eat(slot: Size?)
+  | drop
+  | put(slot: Size?)
+  | pack(tray: Int, slot: Size?)
+  | lift(slot: Size)
+  | swap_slots(Size, Size)
 
 pub type Mistake = unknown_command | bad_name | bad_number | unprintable
 
@@ -20,7 +28,14 @@ pub fn parse(input: [u8]) -> Command {
     [] | ["look" | "l"] => :look
     ["take" | "t", tray] => :move(:pick_up(parse_tray(tray)))
     ["return" | "r"] => :move(:put_back)
-    ["eat"] => :move(:eat)
+    ["put"] => :move(:put(none))
+    ["put", slot] => :move(:put(parse_ordinal(slot)))
+    ["pack" | "p", tray] => :move(:pack(parse_tray(tray), none))
+    ["pack" | "p", tray, slot] => :move(:pack(parse_tray(tray), parse_ordinal(slot)))
+    ["lift", slot] => :move(:lift(parse_ordinal(slot)))
+    ["swap", one, other] => :move(:swap_slots(parse_ordinal(one), parse_ordinal(other)))
+    ["eat"] => :move(:eat(none))
+    ["eat", slot] => :move(:eat(parse_ordinal(slot)))
     ["drop"] => :move(:drop)
     ["help" | "?"] => :help
     ["quit"] => :quit

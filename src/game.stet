@@ -16,7 +16,8 @@ pub type Game { line: Line, kitchen: Kitchen, pub guests: Guests }
 fn Game.visit_tables(edit self, edit visitor: Visitor) { @guests.visit_tables(edit visitor) }
 
 pub fn share(station_count: StationCount, seed: Int) -> SharedState<Game> {
-  var kitchen = Kitchen(seed), line = Line(station_count)
+  var kitchen = Kitchen(seed)
+  var line = Line(List.filled_by(station_count, _ => kitchen.make_order()))
 
   // The belt starts full, so that the last station doesn't wait minutes for its first piece.
   tray_count = line.belt.size
@@ -93,7 +94,27 @@ fn Game.move(edit self, edit tx: Tx, guest: GuestId, move: Move) {
       position = @line.put_back(at)
       "It rides on as {view.tray(@line, position)}."
     }
-    :eat => "You eat the {@line.eat(at).name()}. Nobody saw."
+    :put(slot) => {
+      @line.put(at, slot)
+      view.bench(@line, at)
+    }
+    :pack(tray, slot) => {
+      _ = @line.pick_up(at, tray)
+      @line.put(at, slot)
+      view.bench(@line, at)
+    }
+    :lift(slot) => {
+      @line.lift(at, slot)
+      view.bench(@line, at)
+    }
+    :swap_slots(one, other) => {
+      @line.swap_slots(at, one, other)
+      view.bench(@line, at)
+    }
+    :eat(from) => {
+      if from is some(slot) { @line.lift(at, slot) }
+      "You eat the {@line.eat(at).name()}. Nobody saw."
+    }
     :drop => "The {@line.drop(at).name()} rolls under the belt."
   }
 

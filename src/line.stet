@@ -1,4 +1,5 @@
 // The packing line and its rules. Stations and belt positions count from 0, at the kitchen's end.
+import ./carton { Carton, Order }
 import ./chocolate { Chocolate }
 
 // How many trays a packer can reach. As many again lie between the kitchen and the first station.
@@ -13,7 +14,7 @@ pub type StationCount = Int where 1 <= it <= 19
 pub type GuestId = Int
 
 pub data Packer { guest: GuestId, name: Text }
-pub data Station { packer: Packer? = none, hand: Chocolate? = none }
+pub data Station { packer: Packer? = none, hand: Chocolate? = none, carton: Carton }
 
 // Why the line won't do what a player asked.
 pub type Refusal =
@@ -28,6 +29,9 @@ pub type Refusal =
   | no_empty_tray
   | hand_full
   | hand_empty
+  | no_such_slot
+  | slot_empty
+  | carton_full
 
 // Chocolates that only need counting. Just the proofs know which ones they are.
 pub type Pile { pub readonly count: Size = 0, pieces: ProofOnly<List<Chocolate>> = proof_only([]) }
@@ -45,7 +49,7 @@ spec fn copies(places: [Chocolate?], kind: Chocolate) -> Int {
 }
 
 spec fn Station.copies(self, kind: Chocolate) -> Int {
-  if @hand == some(kind) { 1 } else { 0 }
+  copies(@carton.slots, kind) + if @hand == some(kind) { 1 } else { 0 }
 }
 
 pub type Line {
@@ -71,10 +75,13 @@ pub type Line {
 pub fn reach_start(at: Size) -> Size { reach * (at + 1) }
 pub fn reach_end(at: Size) -> Size { reach * (at + 2) }
 
-pub fn Line.new(station_count: StationCount) -> Line {
+// Builds a line with an empty belt, and a station for each order.
+pub fn Line.new(orders: [Order]) -> Line {
+  require StationCount.of(orders.size) is not none
+
   Line {
-    stations: List.filled(station_count, Station {}),
-    belt: List.filled(reach_end(station_count - 1), none),
+    stations: orders.map(order => Station { carton: Carton(order) }),
+    belt: List.filled(reach_end(orders.size - 1), none),
   }
 }
 
@@ -116,7 +123,7 @@ pub fn Line.join(edit self, take packer: Packer, wanted: Size?) -> Size {
   at
 }
 
-// What the packer was holding falls on the floor.
+// What the packer was holding falls on the floor. Their box stays for whoever comes next.
 pub fn Line.leave(edit self, at: Size) {
   require at < @stations.size
   claim keeps_to_station(old self, self, at)
@@ -192,4 +199,36 @@ pub fn Line.drop(edit self, at: Size) -> Chocolate {
   piece = @stations[at].hand.take() else fail Refusal.hand_empty
   @floor.add(piece)
   piece
+}
+
+// Puts the held piece in a slot, or else the first empty one. Whatever was there goes to the hand.
+pub fn Line.put(edit self, at: Size, wanted: Size?) {
+  require at < @stations.size
+  claim keeps_to_station(old self, self, at)
+
+  edit station = @stations[at]
+  first_empty = station.carton.slots.find_where(slot => slot is none)
+  slot = wanted else first_empty else fail Refusal.carton_full
+  if slot >= station.carton.slots.size { fail Refusal.no_such_slot }
+  if station.hand is none { fail Refusal.hand_empty }
+  swap(edit station.hand, edit station.carton.slots[slot])
+}
+
+pub fn Line.lift(edit self, at: Size, slot: Size) {
+  require at < @stations.size
+  claim keeps_to_station(old self, self, at)
+
+  edit station = @stations[at]
+  if slot >= station.carton.slots.size { fail Refusal.no_such_slot }
+  if station.carton.slots[slot] is none { fail Refusal.slot_empty }
+  if station.hand is not none { fail Refusal.hand_full }
+  station.hand = station.carton.slots[slot].take()
+}
+
+pub fn Line.swap_slots(edit self, at: Size, one: Size, other: Size) {
+  require at < @stations.size
+  claim keeps_to_station(old self, self, at)
+
+  if max(one, other) >= @stations[at].carton.slots.size { fail Refusal.no_such_slot }
+  @stations[at].carton.slots.swap(one, other)
 }

@@ -1,8 +1,10 @@
+import ./samples { spec_order }
+
 const truffle = Chocolate { coat: :dark, filling: :toffee, shape: :round }
 const praline = Chocolate { coat: :milk, filling: :nut, shape: :heart }
 
 test "a piece rides the whole belt on one tray, and then falls on the floor" {
-  var line = Line(2)
+  var line = Line(List.filled(2, spec_order))
   line.step(truffle)
   number = line.tray_number(0)
   for position in 0..15 {
@@ -16,7 +18,7 @@ test "a piece rides the whole belt on one tray, and then falls on the floor" {
 }
 
 test "no two trays share a number, even on the longest belt" {
-  var line = Line(19)
+  var line = Line(List.filled(19, spec_order))
   for _ in 0..150 {
     line.step(truffle)
     numbers = List.filled_by(line.belt.size, position => line.tray_number(position))
@@ -26,7 +28,7 @@ test "no two trays share a number, even on the longest belt" {
 
 // Two staffed stations, with a truffle on every tray. The first reaches trays 10 to 6.
 fn truffle_line() -> Line {
-  var line = Line(2)
+  var line = Line(List.filled(2, spec_order))
   for _ in 0..15 { line.step(truffle) }
   for guest in 0..2 { _ = line.join(Packer { guest, name: "p{guest}" }, none) }
   line
@@ -72,4 +74,28 @@ test "a packer who leaves drops what they hold" {
   _ = line.pick_up(0, 10)
   line.leave(0)
   expect line.stations[0].hand is none and line.floor.count == 1
+}
+
+test "pieces go into a box, around it and out again" {
+  var line = truffle_line()
+  expect line.put(0, none) fails :hand_empty
+  _ = line.pick_up(0, 10)
+  expect line.put(0, 3) fails :no_such_slot
+  line.put(0, none)
+  line.swap_slots(0, 0, 2)
+  expect line.stations[0].carton.slots == [none, none, truffle]
+  expect line.swap_slots(0, 3, 0) fails :no_such_slot
+  expect line.lift(0, 0) fails :slot_empty
+  expect line.lift(0, 3) fails :no_such_slot
+  line.lift(0, 2)
+  expect line.stations[0].hand == truffle and line.stations[0].carton.empty_slots() == 3
+}
+
+test "a box stays at its station for the next packer" {
+  var line = truffle_line()
+  _ = line.pick_up(0, 10)
+  line.put(0, 1)
+  line.leave(0)
+  expect line.join(Packer { guest: 7, name: "cy" }, none) == 0
+  expect line.stations[0].carton.slots == [none, truffle, none]
 }

@@ -98,3 +98,15 @@ test "a piece taken upstream leaves an empty tray for the next station" with sce
     expect receive("bob").contains("> #11 -\n")
   })
 }
+
+test "a pack that's refused leaves the piece on the belt" with scenarios {
+  with_server(() => {
+    _ = send("ann", "join ann")
+    before = send("ann", "look")
+    expect send("ann", "pack 11 9") == "? Your box doesn't have that slot.\n"
+    expect send("ann", "look") == before
+    expect not send("ann", "pack 11 2").contains("Hand:")
+    expect send("ann", "pack 12 2").contains("Hand:")
+    expect send("ann", "eat 2") == "? Your hand is full.\n"
+  })
+}

@@ -11,9 +11,13 @@ pub const welcome = """
 pub const help = """
   join NAME [STATION]  take a station
   look (l, or Enter)   see your station
+  pack TRAY [SLOT] (p) move a piece from the belt to your box, as in `p 42`
   take TRAY (t)        pick a piece off the belt; your hand holds one
+  put [SLOT]           put it in your box, in exchange for whatever was there
   return (r)           put it on an empty tray, for someone farther along
   eat, drop            get rid of it
+  lift SLOT, eat SLOT  take a piece out of your box
+  swap SLOT SLOT       rearrange your box
   leave                give up your station, and watch
   quit                 hang up
   """
@@ -37,4 +41,7 @@ pub table refusal(kind: Refusal) -> Str {
   :no_empty_tray   => "There's no empty tray in your reach."
   :hand_full       => "Your hand is full."
   :hand_empty      => "You aren't holding anything."
+  :no_such_slot    => "Your box doesn't have that slot."
+  :slot_empty      => "That slot is empty."
+  :carton_full     => "Your box is full. Name a slot to exchange with."
 }
