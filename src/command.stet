@@ -2,7 +2,7 @@
 
 const max_name_size = 16
 
-pub type Command = join(name: Text, station: Size?) | leave | look | move(Move) | help | quit
+pub type Command = join(name: Text, station: Size?) | leave | look | move(Move) | ship | help | quit
 
 // What a packer does with their hands.
 pub type Move =
@@ -37,6 +37,7 @@ pub fn parse(input: [u8]) -> Command {
     ["eat"] => :move(:eat(none))
     ["eat", slot] => :move(:eat(parse_ordinal(slot)))
     ["drop"] => :move(:drop)
+    ["ship"] => :ship
     ["help" | "?"] => :help
     ["quit"] => :quit
     else => fail Mistake.unknown_command

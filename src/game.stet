@@ -39,7 +39,12 @@ pub fn drive_belt() {
 
 fn Game.step(edit self, edit tx: Tx) {
   if not @line.is_staffed() { return }
+  speed = @line.speed
   @line.step(@kitchen.make_chocolate())
+  if @line.speed < speed {
+    @guests.announce(edit tx, "* Nothing is shipping. The belt eases to {view.speed(@line)}.")
+  }
+
   for at, station in @line.stations {
     packer = station.packer else continue
     @guests.tell(edit tx, packer.guest, view.arrival(@line, at))
@@ -63,6 +68,7 @@ pub fn Game.run(edit self, edit tx: Tx, guest: GuestId, request: Command) {
     :leave => @leave(edit tx, @station_of(guest))
     :look => @guests.tell(edit tx, guest, view.station(@line, @station_of(guest)))
     :move(move) => @move(edit tx, guest, move)
+    :ship => @ship(edit tx, guest)
     :help => @guests.tell(edit tx, guest, wording.help)
     :quit => @guests.show_out(edit tx, guest)
   }
@@ -119,4 +125,12 @@ fn Game.move(edit self, edit tx: Tx, guest: GuestId, move: Move) {
   }
 
   @guests.tell(edit tx, guest, reply)
+}
+
+fn Game.ship(edit self, edit tx: Tx, guest: GuestId) {
+  at = @station_of(guest)
+  @line.ship(at, @kitchen.make_order())
+  news = "* {@line.name_at(at)} ships box {@line.boxes_shipped}!"
+  @guests.announce(edit tx, "{news} The belt is up to {view.speed(@line)}.")
+  @guests.tell(edit tx, guest, view.station(@line, at))
 }

@@ -1,11 +1,20 @@
 // The packing line and its rules. Stations and belt positions count from 0, at the kitchen's end.
-import ./carton { Carton, Order }
+import ./carton { Carton, Order, meets }
 import ./chocolate { Chocolate }
 
 // How many trays a packer can reach. As many again lie between the kitchen and the first station.
 pub const reach = 5
 const tray_numbers = 100
-const steps_per_minute = 15
+
+// Speeds are in steps a minute.
+const starting_speed = 15
+const speed_per_box = 2
+const top_speed = 300
+type Speed = Int where starting_speed <= it <= top_speed
+
+// After this many steps with nothing shipped, the belt loses half of the speed that it has gained.
+// Otherwise a line that never empties would stay too fast to play.
+const steps_before_easing = 60
 
 // On a longer line, two trays would have the same number.
 pub type StationCount = Int where 1 <= it <= 19
@@ -32,6 +41,7 @@ pub type Refusal =
   | no_such_slot
   | slot_empty
   | carton_full
+  | not_ready
 
 // Chocolates that only need counting. Just the proofs know which ones they are.
 pub type Pile { pub readonly count: Size = 0, pieces: ProofOnly<List<Chocolate>> = proof_only([]) }
@@ -40,6 +50,17 @@ pub type Pile { pub readonly count: Size = 0, pieces: ProofOnly<List<Chocolate>>
 fn Pile.add(edit self, piece: Chocolate) {
   @count += 1
   @pieces = proof_only(@pieces + [piece])
+}
+
+fn Pile.add_carton(edit self, carton: Carton) {
+  proved require meets(carton.slots, carton.order)
+  claim every kind: Chocolate {
+    @copies(kind) == (old self).copies(kind) + copies(carton.slots, kind)
+  }
+
+  for slot in carton.slots {
+    if slot is some(piece) { @add(piece) }
+  }
 }
 
 spec fn Pile.copies(self, kind: Chocolate) -> Int { @pieces.count(piece => piece == kind) }
@@ -56,8 +77,12 @@ pub type Line {
   pub readonly stations: List<Station>,
   pub readonly belt: List<Chocolate?>,  // what's on the tray at each position
   pub readonly made: Pile = Pile {},    // all that has left the kitchen
+  pub readonly shipped: Pile = Pile {},
   pub readonly eaten: Pile = Pile {},
   pub readonly floor: Pile = Pile {},
+  pub readonly boxes_shipped: Size = 0,
+  pub readonly speed: Speed = starting_speed,
+  quiet_steps: Size = 0,
 }
   claim @belt.size == reach * (@stations.size + 1)
 
@@ -67,6 +92,7 @@ pub type Line {
     @made.copies(kind)
       == copies(@belt, kind)
         + @stations.sum(station => station.copies(kind))
+        + @shipped.copies(kind)
         + @eaten.copies(kind)
         + @floor.copies(kind)
   }
@@ -90,9 +116,15 @@ pub fn Line.step(edit self, fresh: Chocolate) {
   if @belt.remove(@belt.size - 1) is some(fallen) { @floor.add(fallen) }
   @belt.insert(0, fresh)
   @made.add(fresh)
+
+  @quiet_steps += 1
+  if @quiet_steps >= steps_before_easing {
+    @speed = (@speed + starting_speed) / 2
+    @quiet_steps = 0
+  }
 }
 
-pub fn Line.step_time(self) -> Duration { 1m / steps_per_minute }
+pub fn Line.step_time(self) -> Duration { 1m / @speed }
 
 pub fn Line.is_staffed(self) -> Bool { @stations.any(station => station.packer is not none) }
 
@@ -131,6 +163,7 @@ pub fn Line.leave(edit self, at: Size) {
   if @stations[at].hand.take() is some(piece) { @floor.add(piece) }
 
   @stations[at].packer = none
+  if not @is_staffed() { @speed = starting_speed }
 }
 
 // The name of the packer at a station that has one.
@@ -231,4 +264,22 @@ pub fn Line.swap_slots(edit self, at: Size, one: Size, other: Size) {
 
   if max(one, other) >= @stations[at].carton.slots.size { fail Refusal.no_such_slot }
   @stations[at].carton.slots.swap(one, other)
+}
+
+// Sends off a finished box, and sets out an empty one for the next order.
+pub fn Line.ship(edit self, at: Size, take next: Order) {
+  require at < @stations.size
+  claim keeps_to_station(old self, self, at)
+  claim succeeds
+    == meets((old self).stations[at].carton.slots, (old self).stations[at].carton.order)
+  claim if fails { identical(self, old self) }
+  claim if succeeds { @step_time() < (old self).step_time() or @speed == top_speed }
+
+  carton = @stations[at].carton
+  if not carton.is_ready() { fail Refusal.not_ready }
+  @shipped.add_carton(carton)
+  @stations[at].carton = Carton(next)
+  @boxes_shipped += 1
+  @speed = min(@speed + speed_per_box, top_speed)
+  @quiet_steps = 0
 }

@@ -1,4 +1,4 @@
-import ./samples { spec_order }
+import ./samples { places, spec_order }
 
 const truffle = Chocolate { coat: :dark, filling: :toffee, shape: :round }
 const praline = Chocolate { coat: :milk, filling: :nut, shape: :heart }
@@ -98,4 +98,49 @@ test "a box stays at its station for the next packer" {
   line.leave(0)
   expect line.join(Packer { guest: 7, name: "cy" }, none) == 0
   expect line.stations[0].carton.slots == [none, truffle, none]
+}
+
+// Brings each piece down the belt, and packs it at the first station.
+fn Line.pack_all(edit self, text: Str) {
+  for slot, place in places(text) {
+    piece = place else continue
+    for _ in 0..=reach { @step(piece) }
+    _ = @pick_up(0, @tray_number(reach))
+    @put(0, slot)
+  }
+}
+
+fn Line.ship_one(edit self) {
+  @pack_all("dark mint heart, milk mint star, dark cherry heart")
+  @ship(0, spec_order)
+}
+
+test "the right pieces ship only once they're in the right order" {
+  var line = truffle_line()
+  line.pack_all("dark mint heart, dark cherry heart, milk mint star")
+  expect line.ship(0, Order { size: 2 }) fails :not_ready
+  line.swap_slots(0, 1, 2)
+  line.ship(0, Order { size: 2 })
+  expect (line.boxes_shipped, line.shipped.count, line.speed) == (1, 3, 17)
+  expect line.stations[0].carton.slots == [none, none]
+}
+
+test "the belt has a top speed, and starts over when the last packer leaves" {
+  var line = truffle_line()
+  for _ in 0..150 { line.ship_one() }
+  line.leave(0)
+  expect line.step_time() == 200ms
+  line.leave(1)
+  expect line.step_time() == 4s
+}
+
+test "the belt eases after each 60 steps with nothing shipped" {
+  var line = truffle_line()
+  for _ in 0..4 { line.ship_one() }
+  for speed in [23, 19, 17, 16, 15, 15] {
+    for _ in 0..60 {
+      expect line.speed == speed
+      line.step(truffle)
+    }
+  }
 }

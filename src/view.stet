@@ -67,3 +67,5 @@ fn faults(carton: Carton) -> Text {
 
   parts.join("; ")
 }
+
+pub fn speed(line: Line) -> Text { "{line.speed} steps a minute" }

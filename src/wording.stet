@@ -18,6 +18,7 @@ pub const help = """
   eat, drop            get rid of it
   lift SLOT, eat SLOT  take a piece out of your box
   swap SLOT SLOT       rearrange your box
+  ship                 send off a finished box, which speeds up the belt
   leave                give up your station, and watch
   quit                 hang up
   """
@@ -44,4 +45,5 @@ pub table refusal(kind: Refusal) -> Str {
   :no_such_slot    => "Your box doesn't have that slot."
   :slot_empty      => "That slot is empty."
   :carton_full     => "Your box is full. Name a slot to exchange with."
+  :not_ready       => "Your box doesn't meet its order yet. `look` says why."
 }
