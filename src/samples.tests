@@ -1,5 +1,5 @@
 // What the tests of several modules share.
-import ./carton { Order, Want }
+import ./carton { Carton, Order, Want }
 import ./chocolate { Chocolate, Coat, Filling, Shape }
 
 // The order in SPEC.md: two dark pieces, no nuts and no matching shapes side by side.
@@ -21,4 +21,14 @@ fn place(text: Str) -> Chocolate? {
     filling: Filling.from_name(filling) else panic("no such filling"),
     shape: Shape.from_name(shape) else panic("no such shape"),
   }
+}
+
+// The slow model: tries every way of laying some of the pieces in a row.
+pub fn can_fill(order: Order, pieces: [Chocolate], row: [Chocolate?] = []) -> Bool {
+  if row.size == order.size { return Carton { order, slots: copy row }.is_ready() }
+  for i, piece in pieces {
+    if can_fill(order, pieces[..i] + pieces[i + 1..], row + [some(piece)]) { return true }
+  }
+
+  false
 }

@@ -1,0 +1,65 @@
+// Finds pieces that would fill an order. Arranging them is left to the packer: a row can keep
+// matching pieces apart exactly when no more than half of it, rounded up, match each other.
+import ./carton { Order, Want }
+import ./chocolate { Chocolate }
+
+// A piece that a packer could use, and where it is on the belt unless they have it already.
+pub data Offer { piece: Chocolate, position: Size? }
+
+// Returns none only if no choice of the offers fills the order. Earlier offers are preferred.
+pub fn find(order: Order, offers: [Offer]) -> List<Offer>? { complete(order, [], offers) }
+
+fn complete(order: Order, chosen: [Offer], offers: [Offer]) -> List<Offer>? {
+  unmet = order.wants.filter(want => lack(want, chosen) > 0)
+  if chosen.size == order.size and unmet.is_empty() { return copy chosen }
+
+  var left = offers.filter(offer => can_add(order, chosen, offer.piece))
+  while not left.is_empty() and might_be_enough(order, chosen, left) {
+    tried = left.remove(0)
+    if complete(order, chosen + [tried], left) is some(found) { return found }
+
+    // A piece that's no better than this one would fail in the same way.
+    left.retain(offer => not is_as_good(order, unmet, tried.piece, offer.piece))
+  }
+
+  none
+}
+
+// For when `find` has no answer. Keeps those of the offers that the packer already has and can use,
+// and adds each that has something that the box still lacks.
+pub fn make_a_start(order: Order, offers: [Offer]) -> List<Offer> {
+  var chosen = List<Offer>()
+  for offer in offers {
+    helps = order.wants.any(want => lack(want, chosen) > 0 and offer.piece.has(want.quality))
+    leaves_room = order.wants.all(want => lack(want, chosen + [offer]) < order.size - chosen.size)
+    if (helps or offer.position is none) and leaves_room and can_add(order, chosen, offer.piece) {
+      chosen.push(offer)
+    }
+  }
+
+  chosen
+}
+
+fn lack(want: Want, chosen: [Offer]) -> Int {
+  max(want.count - chosen.count(offer => offer.piece.has(want.quality)), 0)
+}
+
+fn can_add(order: Order, chosen: [Offer], piece: Chocolate) -> Bool {
+  chosen.size < order.size
+    and not order.bans(piece)
+    and chosen.count(offer => order.separates(offer.piece, piece)) < order.size.ceil_div(2)
+}
+
+// A quick test that cuts off most dead ends.
+fn might_be_enough(order: Order, chosen: [Offer], left: [Offer]) -> Bool {
+  room = order.size - chosen.size
+  left.size >= room and order.wants.all(want => {
+    lack(want, chosen) <= min(room, left.count(offer => offer.piece.has(want.quality)))
+  })
+}
+
+// Whether `piece` could stand in for `other` in any assortment.
+fn is_as_good(order: Order, unmet: [Want], piece: Chocolate, other: Chocolate) -> Bool {
+  (order.apart is none or order.separates(piece, other))
+    and unmet.all(want => piece.has(want.quality) or not other.has(want.quality))
+}
