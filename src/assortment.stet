@@ -25,13 +25,15 @@ fn complete(order: Order, chosen: [Offer], offers: [Offer]) -> List<Offer>? {
   none
 }
 
-// For when `find` has no answer. Keeps those of the offers that the packer already has and can use,
-// and adds each that has something that the box still lacks.
-pub fn make_a_start(order: Order, offers: [Offer]) -> List<Offer> {
-  var chosen = List<Offer>()
+// For when `find` has no answer. Adds to `settled` the pieces that the packer already has and can
+// use, and each other one that has something that the box still lacks.
+pub fn make_a_start(order: Order, settled: [Offer], offers: [Offer]) -> List<Offer> {
+  var chosen = copy settled
   for offer in offers {
     helps = order.wants.any(want => lack(want, chosen) > 0 and offer.piece.has(want.quality))
-    leaves_room = order.wants.all(want => lack(want, chosen + [offer]) < order.size - chosen.size)
+    room = order.size - chosen.size
+    leaves_room =
+      order.wants.all(want => lack(want, chosen) < room or offer.piece.has(want.quality))
     if (helps or offer.position is none) and leaves_room and can_add(order, chosen, offer.piece) {
       chosen.push(offer)
     }

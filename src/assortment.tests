@@ -28,7 +28,7 @@ test "three hearts can't be kept apart" {
 
 test "a start takes only what's lacking" {
   offers = offers_of("milk mint star, dark nut star, dark mint star")
-  expect make_a_start(spec_order, offers) == [offers[2]]
+  expect make_a_start(spec_order, [], offers) == [offers[2]]
 }
 
 test "any order gets the same answer as from trying every row" (

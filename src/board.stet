@@ -1,0 +1,139 @@
+// The shared board works out who can still finish, which pieces they can't finish without, and who
+// should take what. It only advises: anyone may take anything that they can reach.
+import ./assortment { Offer }
+import ./chocolate { Chocolate }
+import ./line { Line, reach_end }
+
+pub type Outlook =
+  | can_finish  // with the pieces that the board suggests
+  | contested   // could finish, but only with a piece that's suggested to someone else
+  | waiting     // can't finish with what's on its way
+
+pub data Row {
+  at: Size,
+  outlook: Outlook,
+  hopes: List<Size> = [],        // the belt positions of this packer's only hopes
+  spares: List<Chocolate> = [],  // what they have that the suggestion doesn't use
+}
+
+pub type Board {
+  pub readonly rows: List<Row>,            // one for each packer, starting at the kitchen
+  pub readonly suggested_to: List<Size?>,  // the one station, if any, for each belt position
+}
+
+pub fn Board.new(line: Line) -> Board {
+  var board = Board { rows: [], suggested_to: List.filled(line.belt.size, none) }
+  var rows = List<Row>()
+  for at, station in line.stations {
+    if station.packer is not none { rows.push(assess(line, at)) }
+  }
+
+  // Only hopes are set aside before anything else, and first for those who can have all of theirs.
+  for row in rows {
+    if row.hopes.all(position => board.suggested_to[position] is none) {
+      board.suggest(row.at, row.hopes)
+    }
+  }
+
+  for row in rows { board.suggest(row.at, row.hopes) }
+
+  // Whole boxes come next, and those who can't finish share what's left.
+  for edit row in rows { board.plan_whole_box(line, edit row) }
+  for edit row in rows {
+    if row.outlook is not :can_finish { board.plan_a_start(line, edit row) }
+  }
+
+  board.rows = rows
+  board
+}
+
+// The belt positions that are suggested to a station, in the order in which they'll pass it.
+pub fn Board.suggestions(self, at: Size) -> List<Size> {
+  claim every position in result {
+    position < @suggested_to.size and @suggested_to[position] == some(at)
+  }
+
+  var positions = List<Size>()
+  for position, station in reverse @suggested_to {
+    if station == some(at) { positions.push(position) }
+  }
+
+  positions
+}
+
+pub proof fn no_piece_is_suggested_twice(board: Board, one: Size, other: Size) {
+  require one != other
+  claim every position in board.suggestions(one) { not board.suggestions(other).has(position) }
+}
+
+// All that a packer could still use: their box, their hand, and then the belt, soonest first.
+fn offers_to(line: Line, at: Size) -> List<Offer> {
+  station = line.stations[at]
+  var offers = List<Offer>()
+  for place in station.carton.slots + [station.hand] {
+    if place is some(piece) { offers.push(Offer { piece, position: none }) }
+  }
+
+  for position in reverse 0..reach_end(at) {
+    if line.belt[position] is some(piece) { offers.push(Offer { piece, position }) }
+  }
+
+  offers
+}
+
+// How a packer would stand with the belt to themselves. An only hope is in every assortment that
+// fills the order, so it's enough to try doing without each piece of one.
+fn assess(line: Line, at: Size) -> Row {
+  order = line.stations[at].carton.order
+  offers = offers_to(line, at)
+  found = assortment.find(order, offers) else return Row { at, outlook: :waiting }
+  hopes = positions_of(found).filter(position => {
+    assortment.find(order, offers.filter(offer => offer.position != some(position))) is none
+  })
+
+  Row { at, outlook: :contested, hopes }
+}
+
+fn positions_of(offers: [Offer]) -> List<Size> { offers.filter_map(offer => offer.position) }
+
+// A piece that's already suggested to someone stays theirs.
+fn Board.suggest(edit self, at: Size, positions: [Size]) {
+  for position in positions {
+    if @suggested_to[position] is none { @suggested_to[position] = at }
+  }
+}
+
+// The offers to a station, less those that are suggested to another.
+fn Board.open_offers(self, line: Line, at: Size) -> List<Offer> {
+  offers_to(line, at).filter(offer => @taker(offer) is none or @taker(offer) == some(at))
+}
+
+fn Board.taker(self, offer: Offer) -> Size? { @suggested_to[try offer.position] }
+
+fn Board.plan_whole_box(edit self, line: Line, edit row: Row) {
+  offers = @open_offers(line, row.at)
+  plan = assortment.find(line.stations[row.at].carton.order, offers) else return
+  @suggest(row.at, positions_of(plan))
+  row.spares = spares(offers, plan)
+  row.outlook = :can_finish
+}
+
+fn Board.plan_a_start(edit self, line: Line, edit row: Row) {
+  offers = @open_offers(line, row.at)
+  plan = assortment.make_a_start(
+    line.stations[row.at].carton.order,
+    offers.filter(offer => @taker(offer) is not none),
+    offers.filter(offer => @taker(offer) is none),
+  )
+  @suggest(row.at, positions_of(plan))
+  row.spares = spares(offers, plan)
+}
+
+fn spares(offers: [Offer], plan: [Offer]) -> List<Chocolate> {
+  var unused = offers.filter(offer => offer.position is none)
+  for offer in plan {
+    if unused.find(offer) is some(index) { _ = unused.remove(index) }
+  }
+
+  unused.map(offer => offer.piece)
+}
