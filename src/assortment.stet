@@ -10,6 +10,9 @@ pub data Offer { piece: Chocolate, position: Size? }
 pub fn find(order: Order, offers: [Offer]) -> List<Offer>? { complete(order, [], offers) }
 
 fn complete(order: Order, chosen: [Offer], offers: [Offer]) -> List<Offer>? {
+  claim terminates
+  decreases offers.size
+
   unmet = order.wants.filter(want => lack(want, chosen) > 0)
   if chosen.size == order.size and unmet.is_empty() { return copy chosen }
 

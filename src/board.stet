@@ -66,6 +66,11 @@ pub proof fn no_piece_is_suggested_twice(board: Board, one: Size, other: Size) {
   claim every position in board.suggestions(one) { not board.suggestions(other).has(position) }
 }
 
+// The stations whose only hope is at this position.
+pub fn Board.hoping_for(self, position: Size) -> List<Size> {
+  @rows.filter(row => row.hopes.has(position)).map(row => row.at)
+}
+
 // All that a packer could still use: their box, their hand, and then the belt, soonest first.
 fn offers_to(line: Line, at: Size) -> List<Offer> {
   station = line.stations[at]

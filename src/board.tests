@@ -1,27 +1,10 @@
 import random
-import ./carton { Order, Want }
-import ./chocolate { Quality }
+import ./carton { Order }
 import ./kitchen { Kitchen }
-import ./line { Packer, reach, reach_start }
-import ./samples { can_fill, places }
+import ./line { reach, reach_start }
+import ./samples { can_fill, line_with, staffed, wanting }
 
-// An order for one piece of each of these qualities.
-fn wanting(qualities: [Quality]) -> Order {
-  Order { size: qualities.size, wants: qualities.map(quality => Want { count: 1, quality }) }
-}
-
-fn staffed(orders: [Order]) -> Line {
-  var line = Line(orders)
-  for guest in 0..orders.size { _ = line.join(Packer { guest, name: "p{guest}" }, none) }
-  line
-}
-
-// `belt` lists the pieces from position 0 on.
-fn board_for(orders: [Order], belt: Str) -> Board {
-  var line = staffed(orders)
-  for place in reverse places(belt) { line.step(place else panic("the kitchen leaves no gaps")) }
-  Board(line)
-}
+fn board_for(orders: [Order], belt: Str) -> Board { Board(line_with(orders, belt)) }
 
 test "an only hope is kept from someone upstream who has a choice" {
   orders = [wanting([:coat(:dark)]), wanting([:filling(:mint)])]

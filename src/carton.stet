@@ -44,6 +44,7 @@ pub fn Order.separates(self, one: Chocolate, other: Chocolate) -> Bool {
   @apart is some(aspect) and one.quality(aspect) == other.quality(aspect)
 }
 
+pub fn Carton.filled_slots(self) -> Size { @slots.count(slot => slot is not none) }
 pub fn Carton.empty_slots(self) -> Size { @slots.count(slot => slot is none) }
 
 // How many more pieces it takes to meet this want.

@@ -2,7 +2,15 @@
 
 const max_name_size = 16
 
-pub type Command = join(name: Text, station: Size?) | leave | look | move(Move) | ship | help | quit
+pub type Command =
+  | join(name: Text, station: Size?)
+  | leave
+  | look
+  | board
+  | move(Move)
+  | ship
+  | help
+  | quit
 
 // What a packer does with their hands.
 pub type Move =
@@ -26,6 +34,7 @@ pub fn parse(input: [u8]) -> Command {
     ["join", ..] => fail Mistake.bad_name
     ["leave"] => :leave
     [] | ["look" | "l"] => :look
+    ["board" | "b"] => :board
     ["take" | "t", tray] => :move(:pick_up(parse_tray(tray)))
     ["return" | "r"] => :move(:put_back)
     ["put"] => :move(:put(none))

@@ -2,6 +2,8 @@
 // concerns. A change runs on a draft, so a command that's refused partway changes nothing.
 import shared_state { SharedState, Tx, Visitor }
 import tasks
+import ./board { Board }
+import ./board_view
 import ./command { Command, Move }
 import ./guests { Guests }
 import ./kitchen { Kitchen }
@@ -67,6 +69,7 @@ pub fn Game.run(edit self, edit tx: Tx, guest: GuestId, request: Command) {
     :join(name, wanted) => @join(edit tx, Packer { guest, name }, wanted)
     :leave => @leave(edit tx, @station_of(guest))
     :look => @guests.tell(edit tx, guest, view.station(@line, @station_of(guest)))
+    :board => @guests.tell(edit tx, guest, board_view.whole(@line, Board(@line)))
     :move(move) => @move(edit tx, guest, move)
     :ship => @ship(edit tx, guest)
     :help => @guests.tell(edit tx, guest, wording.help)

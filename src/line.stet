@@ -96,10 +96,20 @@ pub type Line {
         + @eaten.copies(kind)
         + @floor.copies(kind)
   }
+  claim @made.count
+    == @belt.count(tray => tray is not none)
+      + @stations.count(station => station.hand is not none)
+      + @stations.sum(station => station.carton.filled_slots())
+      + @shipped.count
+      + @eaten.count
+      + @floor.count
 
 // A station reaches the positions in `reach_start(at)..reach_end(at)`.
 pub fn reach_start(at: Size) -> Size { reach * (at + 1) }
 pub fn reach_end(at: Size) -> Size { reach * (at + 2) }
+
+// The station that reaches a position, if one does.
+pub fn station_reaching(position: Size) -> Size? { Size.of(position / reach - 1) }
 
 // Builds a line with an empty belt, and a station for each order.
 pub fn Line.new(orders: [Order]) -> Line {
@@ -131,6 +141,21 @@ pub fn Line.is_staffed(self) -> Bool { @stations.any(station => station.packer i
 // A tray keeps its number as it moves, so a command that's typed late can't get the wrong piece.
 pub fn Line.tray_number(self, position: Size) -> Int {
   (@made.count - position).floor_mod(tray_numbers)
+}
+
+pub data Stocktake { on_belt: Int, held: Int, boxed: Int, eaten: Int, on_floor: Int }
+
+// Counts what's in each place. Pieces that have shipped are still boxed.
+pub fn Line.stocktake(self) -> Stocktake {
+  claim result.on_belt + result.held + result.boxed + result.eaten + result.on_floor == @made.count
+
+  Stocktake {
+    on_belt: @belt.count(tray => tray is not none),
+    held: @stations.count(station => station.hand is not none),
+    boxed: @shipped.count + @stations.sum(station => station.carton.filled_slots()),
+    eaten: @eaten.count,
+    on_floor: @floor.count,
+  }
 }
 
 pub fn Line.station_of(self, guest: GuestId) -> Size? {

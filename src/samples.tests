@@ -1,6 +1,7 @@
 // What the tests of several modules share.
 import ./carton { Carton, Order, Want }
-import ./chocolate { Chocolate, Coat, Filling, Shape }
+import ./chocolate { Chocolate, Coat, Filling, Quality, Shape }
+import ./line { Line, Packer }
 
 // The order in SPEC.md: two dark pieces, no nuts and no matching shapes side by side.
 pub const spec_order = Order {
@@ -31,4 +32,23 @@ pub fn can_fill(order: Order, pieces: [Chocolate], row: [Chocolate?] = []) -> Bo
   }
 
   false
+}
+
+// An order for one piece of each of these qualities.
+pub fn wanting(qualities: [Quality]) -> Order {
+  Order { size: qualities.size, wants: qualities.map(quality => Want { count: 1, quality }) }
+}
+
+pub fn staffed(orders: [Order]) -> Line {
+  names = ["ann", "bob", "cy"]
+  var line = Line(orders)
+  for guest in 0..orders.size { _ = line.join(Packer { guest, name: names[guest] }, none) }
+  line
+}
+
+// `belt` lists the pieces from position 0 on.
+pub fn line_with(orders: [Order], belt: Str) -> Line {
+  var line = staffed(orders)
+  for piece in reverse places(belt) { line.step(piece else panic("the kitchen leaves no gaps")) }
+  line
 }

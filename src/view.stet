@@ -5,7 +5,11 @@ import ./line { Line, reach_end, reach_start }
 // A tray's number and what's on it, as in "#42 dark nut heart".
 pub fn tray(line: Line, position: Size) -> Text {
   contents = line.belt[position]?.name() else "-"
-  "#{line.tray_number(position).zero_pad(2)} {contents}"
+  "{tray_label(line, position)} {contents}"
+}
+
+pub fn tray_label(line: Line, position: Size) -> Text {
+  "#{line.tray_number(position).zero_pad(2)}"
 }
 
 // What a packer sees from their station.
@@ -36,8 +40,8 @@ pub fn bench(line: Line, at: Size) -> Text {
   text
 }
 
-fn requirements(order: Order) -> Text {
-  var parts: List<Text> = ["{order.size} pieces"]
+pub fn requirements(order: Order) -> Text {
+  var parts: List<Text> = [order.size.with_noun("piece", "pieces")]
   for want in order.wants { parts.push("{want.count}+ {want.quality.word()}") }
   if order.banned is some(banned) { parts.push("no {banned.word()}") }
   if order.apart is some(aspect) { parts.push("no matching {aspect.name}s side by side") }
@@ -45,7 +49,7 @@ fn requirements(order: Order) -> Text {
 }
 
 // What keeps a box from shipping.
-fn faults(carton: Carton) -> Text {
+pub fn faults(carton: Carton) -> Text {
   order = carton.order
   var lacks = List<Text>(), parts = List<Text>()
   if carton.empty_slots() > 0 {

@@ -11,6 +11,7 @@ pub const welcome = """
 pub const help = """
   join NAME [STATION]  take a station
   look (l, or Enter)   see your station
+  board (b)            see what everyone lacks, and who should take what
   pack TRAY [SLOT] (p) move a piece from the belt to your box, as in `p 42`
   take TRAY (t)        pick a piece off the belt; your hand holds one
   put [SLOT]           put it in your box, in exchange for whatever was there
