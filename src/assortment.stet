@@ -19,6 +19,8 @@ fn complete(order: Order, chosen: [Offer], offers: [Offer]) -> List<Offer>? {
   var left = offers.filter(offer => can_add(order, chosen, offer.piece))
   while not left.is_empty() and might_be_enough(order, chosen, left) {
     tried = left.remove(0)
+
+    // allow(deep-input): each level fills a slot, and a box has six at most.
     if complete(order, chosen + [tried], left) is some(found) { return found }
 
     // A piece that's no better than this one would fail in the same way.

@@ -8,12 +8,23 @@ import ./command { Command, Move }
 import ./guests { Guests }
 import ./kitchen { Kitchen }
 import ./line { GuestId, Line, Packer, Refusal, StationCount }
+import ./station_view { Alert }
 import ./view
 import ./wording
 
 pub shared port Shared = SharedState<Game>
 
-pub type Game { line: Line, kitchen: Kitchen, pub guests: Guests }
+pub type Game {
+  line: Line,
+  board: Board,              // worked out again after each change to the line
+  alerts: List<Alert> = [],  // those that have been sent and still apply
+  kitchen: Kitchen,
+  pub guests: Guests,
+}
+
+fn Game.new(take line: Line, take kitchen: Kitchen) -> Game {
+  Game { board: Board(line), line, kitchen, guests: Guests() }
+}
 
 fn Game.visit_tables(edit self, edit visitor: Visitor) { @guests.visit_tables(edit visitor) }
 
@@ -25,7 +36,7 @@ pub fn share(station_count: StationCount, seed: Int) -> SharedState<Game> {
   tray_count = line.belt.size
   for _ in 0..tray_count { line.step(kitchen.make_chocolate()) }
 
-  shared_state.new(Game { line, kitchen, guests: Guests() }, Game.visit_tables)
+  shared_state.new(Game(line, kitchen), Game.visit_tables)
 }
 
 // Keeps the belt moving until the server shuts down.
@@ -43,14 +54,17 @@ fn Game.step(edit self, edit tx: Tx) {
   if not @line.is_staffed() { return }
   speed = @line.speed
   @line.step(@kitchen.make_chocolate())
+  @board = Board(@line)
   if @line.speed < speed {
     @guests.announce(edit tx, "* Nothing is shipping. The belt eases to {view.speed(@line)}.")
   }
 
   for at, station in @line.stations {
     packer = station.packer else continue
-    @guests.tell(edit tx, packer.guest, view.arrival(@line, at))
+    @guests.tell(edit tx, packer.guest, station_view.arrival(@line, @board, at))
   }
+
+  @send_new_alerts(edit tx)
 }
 
 pub fn Game.connect(edit self, edit tx: Tx) -> GuestId {
@@ -68,8 +82,8 @@ pub fn Game.run(edit self, edit tx: Tx, guest: GuestId, request: Command) {
   match request {
     :join(name, wanted) => @join(edit tx, Packer { guest, name }, wanted)
     :leave => @leave(edit tx, @station_of(guest))
-    :look => @guests.tell(edit tx, guest, view.station(@line, @station_of(guest)))
-    :board => @guests.tell(edit tx, guest, board_view.whole(@line, Board(@line)))
+    :look => @look(edit tx, guest)
+    :board => @guests.tell(edit tx, guest, board_view.whole(@line, @board))
     :move(move) => @move(edit tx, guest, move)
     :ship => @ship(edit tx, guest)
     :help => @guests.tell(edit tx, guest, wording.help)
@@ -81,59 +95,77 @@ fn Game.station_of(self, guest: GuestId) -> Size {
   @line.station_of(guest) else fail Refusal.not_joined
 }
 
+fn Game.look(edit self, edit tx: Tx, guest: GuestId) {
+  @guests.tell(edit tx, guest, station_view.whole(@line, @board, @station_of(guest)))
+}
+
 fn Game.join(edit self, edit tx: Tx, packer: Packer, wanted: Size?) {
   at = @line.join(packer, wanted)
+  @board = Board(@line)
   @guests.announce(edit tx, "* {packer.name} steps up to station {at + 1}.")
-  @guests.tell(edit tx, packer.guest, view.station(@line, at))
+  @look(edit tx, packer.guest)
+  @send_new_alerts(edit tx)
 }
 
 fn Game.leave(edit self, edit tx: Tx, at: Size) {
   @guests.announce(edit tx, "* {@line.name_at(at)} leaves station {at + 1}.")
   @line.leave(at)
+  @board = Board(@line)
+  @send_new_alerts(edit tx)
 }
 
 fn Game.move(edit self, edit tx: Tx, guest: GuestId, move: Move) {
   at = @station_of(guest)
-  reply: Text = match move {
-    :pick_up(tray) => {
-      _ = @line.pick_up(at, tray)
-      view.hand(@line, at)
+  match move {
+    :pick_up(tray) => @pick_up(edit tx, at, tray)
+    :put(slot) => @line.put(at, slot)
+    :pack(tray, slot) => {
+      @pick_up(edit tx, at, tray)
+      @line.put(at, slot)
     }
+    :lift(slot) => @line.lift(at, slot)
+    :swap_slots(one, other) => @line.swap_slots(at, one, other)
     :put_back => {
       position = @line.put_back(at)
-      "It rides on as {view.tray(@line, position)}."
-    }
-    :put(slot) => {
-      @line.put(at, slot)
-      view.bench(@line, at)
-    }
-    :pack(tray, slot) => {
-      _ = @line.pick_up(at, tray)
-      @line.put(at, slot)
-      view.bench(@line, at)
-    }
-    :lift(slot) => {
-      @line.lift(at, slot)
-      view.bench(@line, at)
-    }
-    :swap_slots(one, other) => {
-      @line.swap_slots(at, one, other)
-      view.bench(@line, at)
+      @guests.tell(edit tx, guest, "It rides on as {view.tray(@line, position)}.")
     }
     :eat(from) => {
       if from is some(slot) { @line.lift(at, slot) }
-      "You eat the {@line.eat(at).name()}. Nobody saw."
+      @guests.tell(edit tx, guest, "You eat the {@line.eat(at).name()}. Nobody saw.")
     }
-    :drop => "The {@line.drop(at).name()} rolls under the belt."
+    :drop => @guests.tell(edit tx, guest, "The {@line.drop(at).name()} rolls under the belt.")
   }
 
-  @guests.tell(edit tx, guest, reply)
+  @board = Board(@line)
+  @guests.tell(edit tx, guest, station_view.bench(@line, @board, at))
+  @send_new_alerts(edit tx)
+}
+
+// Taking someone else's only hope is allowed, but everyone hears of it.
+fn Game.pick_up(edit self, edit tx: Tx, at: Size, tray: Int) {
+  position = @line.pick_up(at, tray)
+  victims = @board.hoping_for(position).filter(other => other != at)
+  if victims.is_empty() { return }
+  owners = victims.map(victim => "{@line.name_at(victim)}'s").join(" and ")
+  label = view.tray_label(@line, position)
+  @guests.announce(edit tx, "* {@line.name_at(at)} takes {label}, which was {owners} only hope!")
 }
 
 fn Game.ship(edit self, edit tx: Tx, guest: GuestId) {
   at = @station_of(guest)
   @line.ship(at, @kitchen.make_order())
+  @board = Board(@line)
   news = "* {@line.name_at(at)} ships box {@line.boxes_shipped}!"
   @guests.announce(edit tx, "{news} The belt is up to {view.speed(@line)}.")
-  @guests.tell(edit tx, guest, view.station(@line, at))
+  @look(edit tx, guest)
+  @send_new_alerts(edit tx)
+}
+
+fn Game.send_new_alerts(edit self, edit tx: Tx) {
+  alerts = station_view.alerts(@line, @board)
+  for alert in alerts {
+    if not @alerts.has(alert) { @guests.tell(edit tx, alert.guest, alert.text) }
+  }
+
+  @alerts = alerts
 }
