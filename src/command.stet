@@ -9,6 +9,8 @@ pub type Command =
   | board
   | move(Move)
   | ship
+  | say(Text)
+  | quiet
   | help
   | quit
 
@@ -47,6 +49,8 @@ pub fn parse(input: [u8]) -> Command {
     ["eat", slot] => :move(:eat(parse_ordinal(slot)))
     ["drop"] => :move(:drop)
     ["ship"] => :ship
+    ["say", _, ..] => :say(parse_speech(text))
+    ["quiet"] => :quiet
     ["help" | "?"] => :help
     ["quit"] => :quit
     else => fail Mistake.unknown_command
@@ -59,6 +63,13 @@ fn parse_name(text: Str) -> Text {
   is_plain = name.bytes.all(byte => byte.is_letter() or byte.is_digit())
   if not is_plain or name.size > max_name_size { fail Mistake.bad_name }
   name
+}
+
+// With a control character, a message could pass for the server's, or take over a terminal.
+fn parse_speech(text: Str) -> Text {
+  speech = text.words().list()[1..].join(" ")
+  if speech.chars.any(char => char.is_unsafe_to_print()) { fail Mistake.unprintable }
+  speech
 }
 
 fn parse_tray(word: Str) -> Size { parse_number(word.trim_prefix("#")) }

@@ -19,3 +19,9 @@ test "any bytes are a command or a mistake" (input: List<u8>) {
 test "a tray can be typed as it's shown" {
   expect parse(each("take #07", "t 7")) == :move(:pick_up(7))
 }
+
+test "speech keeps its case and accents, but can't hold control characters" {
+  expect parse("SAY Leave me the Praliné!") == :say("Leave me the Praliné!")
+  expect parse("say a\rb") == :say("a b")
+  expect parse("say {Char(u8(each(0, 8, 27, 127, 155)))}[2J") fails :unprintable
+}

@@ -61,6 +61,7 @@ fn Game.step(edit self, edit tx: Tx) {
 
   for at, station in @line.stations {
     packer = station.packer else continue
+    if @guests.is_quiet(packer.guest) { continue }
     @guests.tell(edit tx, packer.guest, station_view.arrival(@line, @board, at))
   }
 
@@ -86,6 +87,8 @@ pub fn Game.run(edit self, edit tx: Tx, guest: GuestId, request: Command) {
     :board => @guests.tell(edit tx, guest, board_view.whole(@line, @board))
     :move(move) => @move(edit tx, guest, move)
     :ship => @ship(edit tx, guest)
+    :say(speech) => @guests.announce(edit tx, "<{@line.name_at(@station_of(guest))}> {speech}")
+    :quiet => @guests.toggle_quiet(edit tx, guest)
     :help => @guests.tell(edit tx, guest, wording.help)
     :quit => @guests.show_out(edit tx, guest)
   }

@@ -10,7 +10,7 @@ const output_added = tasks.Notify.new()
 // If `is_last` is set, the connection ends once the text is sent.
 pub data Outbox { text: Text = "", is_last: Bool = false }
 
-pub type Guests { outboxes: Table<GuestId, Outbox>, next_id: GuestId }
+pub type Guests { outboxes: Table<GuestId, Outbox>, quiet: Set<GuestId> = Set(), next_id: GuestId }
 
 pub fn Guests.new() -> Guests { Guests { outboxes: Table(), next_id: 0 } }
 
@@ -26,7 +26,23 @@ pub fn Guests.add(edit self) -> GuestId {
   guest
 }
 
-pub fn Guests.remove(edit self, guest: GuestId) { @outboxes.remove(guest) }
+pub fn Guests.remove(edit self, guest: GuestId) {
+  @outboxes.remove(guest)
+  @quiet.swap_remove(guest)
+}
+
+// A quiet guest isn't told of each tray that arrives.
+pub fn Guests.is_quiet(self, guest: GuestId) -> Bool { @quiet.has(guest) }
+
+pub fn Guests.toggle_quiet(edit self, edit tx: Tx, guest: GuestId) {
+  if @is_quiet(guest) {
+    @quiet.swap_remove(guest)
+    @tell(edit tx, guest, "You'll see each tray arrive.")
+  } else {
+    @quiet.add(guest)
+    @tell(edit tx, guest, "You won't see trays arrive. Press Enter to look.")
+  }
+}
 
 pub fn Guests.tell(edit self, edit tx: Tx, guest: GuestId, message: Str) {
   if @outboxes.at(guest).is_last { return }

@@ -110,3 +110,46 @@ test "a pack that's refused leaves the piece on the belt" with scenarios {
     expect send("ann", "eat 2") == "? Your hand is full.\n"
   })
 }
+
+test "packers talk to everyone, and onlookers only listen" with scenarios {
+  with_server(() => {
+    _ = send("ann", "join ann")
+    expect send("cy", "say hi").ends_with("? You need a station first. Type `join NAME`.\n")
+    expect send("ann", "say Hands off #12") == "<ann> Hands off #12\n"
+    expect receive("cy") == "<ann> Hands off #12\n"
+  })
+}
+
+test "quiet turns arrivals off and on again" with scenarios {
+  with_server(() => {
+    _ = send("ann", "join ann\nquiet")
+    wait(10s)
+    expect not send("ann", "quiet").contains("> #")
+    wait(4s)
+    expect receive("ann").contains("> #")
+  })
+}
+
+test "a flood is slowed, and holds nobody else up" with scenarios {
+  with_server(() => {
+    _ = receive("bob")
+    _ = write_bytes("ann", "join ann\n" + "say hi\n".repeat(300), 100ms)
+    early = send("bob", "join bob")
+    expect early.contains("STATION 2: bob") and early.count("<ann> hi") < 150
+    wait(10s)
+    expect early.count("<ann> hi") + receive("bob").count("<ann> hi") == 300
+  })
+}
+
+test "a packer who stops reading is dropped, and the others carry on" with scenarios {
+  with_server(() => {
+    _ = send("bob", "join bob")
+    _ = send("ann", "join ann")
+    for _ in 0..500 {
+      expect send("ann", "say {"x".repeat(500)}").contains("<ann> x")
+    }
+
+    wait(1m)
+    expect send("ann", "board").contains("Free stations: 1 3\n")
+  })
+}

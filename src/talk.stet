@@ -1,6 +1,8 @@
 // Handles one connection: it sends what's in the guest's outbox, and runs each line that they type.
 import net
+import rate_limit { Bucket, BucketLimit }
 import shared_state
+import tasks
 import server/listener
 import ./command
 import ./game { Shared }
@@ -9,6 +11,9 @@ import ./line { GuestId }
 import ./wording
 
 const max_line_size = 512
+
+// Lines that come faster than this wait their turn, so that nobody can drown out the others.
+const pace = BucketLimit { n: 20, per: 1s, burst: 100 }
 
 pub const options: listener.Options = listener.Options {
   max_connections: 1000,
@@ -27,6 +32,7 @@ fn disconnect(guest: GuestId) {
 
 pub fn handle_connection(edit connection: listener.Connection) {
   visit = Visit { guest: shared_state.change(Shared, (state, tx) => state.connect(edit tx)) }
+  var allowance = Bucket.full(pace, Clock.monotonic())
   loop {
     outbox = shared_state.change(Shared, (state, _) => state.guests.take_outbox(visit.guest))
     connection.send(outbox.text)
@@ -38,6 +44,11 @@ pub fn handle_connection(edit connection: listener.Connection) {
       guests.doorbell(visit.guest),
       () => shared_state.read(Shared, state => state.guests.has_output(visit.guest)),
     ) else continue
+    while allowance.try_take(pace, Clock.monotonic()) is :wait(delay) {
+      connection.flush()
+      if tasks.sleep(delay) is not :woke { return }
+    }
+
     obey(visit.guest, input)
   }
 }

@@ -20,6 +20,8 @@ pub const help = """
   lift SLOT, eat SLOT  take a piece out of your box
   swap SLOT SLOT       rearrange your box
   ship                 send off a finished box, which speeds up the belt
+  say TEXT             talk to everyone
+  quiet                stop or start the line that each arriving tray prints
   leave                give up your station, and watch
   quit                 hang up
   """
