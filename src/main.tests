@@ -1,4 +1,5 @@
 // These tests run the real main on a simulated network and clock.
+import random
 import tasks
 import server/scenarios { checkpoint, close, send_sigterm, wait, write_bytes }
 
@@ -151,5 +152,43 @@ test "a packer who stops reading is dropped, and the others carry on" with scena
 
     wait(1m)
     expect send("ann", "board").contains("Free stations: 1 3\n")
+  })
+}
+
+// Does what the board suggests for five minutes, and tries to ship whether or not the box is ready.
+fn follow_the_board(name: Str, seed: Int) -> Int {
+  var rng = random.new(seed), boxes = 0
+  _ = send(name, "join {name}\nquiet")
+  for _ in 0..150 {
+    sight = send(name, "look")
+    var moves = "swap {rng.between(1, 6)} {rng.between(1, 3)}"
+    for row in sight.lines() {
+      if row.contains("<- for you") { moves = "pack {row.trim().first_bytes(3)}" }
+    }
+
+    if sight.cut_text("give up the ").1 is some(rest) {
+      spare = rest.cut(',').0.cut('(').0.trim()
+      moves = "eat {sight.cut_text("[{spare}]").0.last_bytes(1)}"
+    }
+
+    has_shipped = send(name, "ship").contains("* {name} ships box")
+    expect has_shipped == sight.contains("Ready!")
+    if has_shipped { boxes += 1 } else { _ = send(name, moves) }
+    wait(1700ms)
+  }
+
+  boxes
+}
+
+test "packers who follow the board at the same time all ship boxes" with scenarios {
+  with_server(() => {
+    boxes = tasks.map_index(3, i => follow_the_board("p{i}", i))
+    expect boxes.all(count => count > 0)
+
+    speed = 15 + 2 * boxes.sum()
+    expect send("p0", "board\nquiet")
+      .contains("{boxes.sum()} boxes shipped, {speed} steps a minute")
+    wait(1m)
+    expect (receive("p0").count("> #") - speed).abs() <= 1
   })
 }

@@ -1,10 +1,14 @@
 #!/usr/bin/env python3
 """Plays the built server over real sockets, on the longest line that it allows."""
+import itertools
 import os
+import re
 import socket
 import subprocess
+import time
 
 STATIONS = 19
+ONLOOKERS = 200
 PORT = int(os.environ["PORT"])
 
 
@@ -24,14 +28,72 @@ class Client:
         raise AssertionError(f"the server hung up after: {reply}")
 
 
+def meets(row, order):
+    """Judges a row of pieces by the order's own words."""
+    for rule in order.split(", "):
+        match rule.split():
+            case [size, "pieces"]:
+                is_met = len(row) == int(size) and all(row)
+            case ["no", "matching", aspect, "side", "by", "side"]:
+                at = ["coats", "fillings", "shapes"].index(aspect)
+                is_met = all(left[at] != right[at] for left, right in zip(row, row[1:]))
+            case ["no", quality]:
+                is_met = not any(quality in piece for piece in row)
+            case [count, quality]:
+                is_met = sum(quality in piece for piece in row) >= int(count.rstrip("+"))
+            case _:
+                raise AssertionError(f"an unknown requirement: {rule}")
+        if not is_met:
+            return False
+    return True
+
+
+def take_turn(packer):
+    """Makes one move that the board suggests, and returns whether a box shipped."""
+    sight = packer.ask("look")
+    order = re.search(r"Order: (.*)", sight)[1]
+    row = [slot.split() for slot in re.findall(r"\d\[(.*?)\]", sight)]
+    has_shipped = "? Your box doesn't meet" not in packer.ask("ship")
+    assert has_shipped == meets(row, order), sight
+    if has_shipped:
+        return True
+
+    if spare := re.search(r"give up the (\w+ \w+ \w+)", sight):
+        packer.ask(f"eat {row.index(spare[1].split()) + 1}")
+    elif tray := re.search(r"(#\d\d).*gone in \d  <- for you", sight):
+        assert "? Your" not in packer.ask(f"pack {tray[1]}")
+    elif "Suggested: arrange" in sight:
+        goal = next(way for way in itertools.permutations(row) if meets(way, order))
+        slot = next(slot for slot, piece in enumerate(row) if piece != goal[slot])
+        packer.ask(f"swap {slot + 1} {row.index(goal[slot], slot) + 1}")
+    return False
+
+
+def check_board(board):
+    suggested = re.findall(r"#\d\d", " ".join(re.findall(r"Suggested: .*", board)))
+    assert len(suggested) == len(set(suggested)), board
+    made, *places = map(int, re.findall(r"\d+", re.search(r"\d+ made = .*", board)[0]))
+    assert made == sum(places), board
+
+
 def play():
     packers = [Client() for _ in range(STATIONS)]
     for number, packer in enumerate(packers, 1):
         assert f"p{number} steps up to station {number}." in packer.ask(f"join p{number}")
-    assert "Every station is taken" in Client().ask("join late")
+    onlookers = [Client() for _ in range(ONLOOKERS)]
+    assert "Every station is taken" in onlookers[0].ask("join late")
+
+    boxes, deadline = 0, time.monotonic() + 180
+    while boxes < 2:
+        assert time.monotonic() < deadline, "the packers are getting nowhere"
+        boxes += sum(take_turn(packer) for packer in packers)
+        check_board(onlookers[0].ask("board"))
+        time.sleep(0.2)
+    for onlooker in onlookers:
+        assert f"THE BOARD: {boxes} boxes shipped" in onlooker.ask("board")
 
 
-arguments = ["--listen", f"127.0.0.1:{PORT}", "--stations", str(STATIONS)]
+arguments = ["--listen", f"127.0.0.1:{PORT}", "--stations", str(STATIONS), "--seed", "1"]
 server = subprocess.Popen([os.environ["PROGRAM"], *arguments], stdout=subprocess.PIPE)
 try:
     assert server.stdout.readline().startswith(b"listening on")
