@@ -23,11 +23,15 @@ pub fn Kitchen.make_order(edit self) -> Order {
   size = @one_of([3, 4, 4, 5, 5, 6])
   apart = @one_of(aspects_kept_apart)
   model = @make_chocolate()
-  aspects = @rng.sample(Aspect.all, 2)
-  wants = aspects.map(aspect => {
-    most = if aspect == apart { size.ceil_div(2) } else { size - 1 }
-    Want { count: @rng.between(2, most), quality: model.quality(aspect) }
-  })
+
+  // At most one piece has to suit both wants. Such pieces are rare, and waiting for more is dull.
+  first_count = @rng.between(2, size - 1)
+  counts = [first_count, @rng.between(2, size + 1 - first_count)]
+  var wants = List<Want>()
+  for index, aspect in @rng.sample(Aspect.all, 2) {
+    count = if aspect == apart { min(counts[index], size.ceil_div(2)) } else { counts[index] }
+    wants.push(Want { count, quality: model.quality(aspect) })
+  }
 
   disliked: Quality = if @rng.chance(0.5) {
     :filling(:nut)
