@@ -60,3 +60,38 @@ test "someone who has left has no only hope" {
   _ = game.enter(bob, "leave")
   expect not game.enter(ann, each("look", "board", "take 1")).contains("only hope")
 }
+
+type Slot = Int where 0 <= it <= 6
+type Action = step | join | leave | ship | look | board | pack(offset: Slot) | move(Move)
+type Player = Int where 0 <= it <= 2
+
+fn Game.act(edit self, guest: Player, action: Action) {
+  var tx = Tx.for_test()
+  request: Command = match action {
+    :step => return @step(edit tx)
+    :join => :join("p{guest}", none)
+    :leave => :leave
+    :ship => :ship
+    :look => :look
+    :board => :board
+    :pack(offset) => :move(:pack(@line.tray_number(5 * @station_of(guest) + 4 + offset), none))
+    :move(move) => :move(move)
+  }
+
+  @run(edit tx, guest, request)
+}
+
+test "whatever players do, nothing panics and the board is up to date" (
+  actions: List<(Player, Action)>,
+) {
+  var game =
+    game_with("white mint star, milk mint star, dark nut heart, milk nut star, dark mint star")
+  _ = game.guests.add()
+  for (guest, action) in actions {
+    var draft = game
+    draft.act(guest, action) catch _ { continue }
+    game = draft
+    expect game.board == Board(game.line)
+    expect game.line.is_staffed() or game.alerts.is_empty()
+  }
+}
