@@ -16,13 +16,13 @@ test "the board shows lacks, suggestions, only hopes and where everything is" {
   expect whole(line, Board(line)) == """
     THE BOARD: 0 boxes shipped, 15 steps a minute
     1. ann: 2 pieces, 1+ dark, 1+ milk
-       lacks 1 piece, 1 dark
+       1 slot to fill; lacks 1 dark
        Suggested: pack #01, give up the milk nut round (enough to finish)
     2. bob: 1 piece, 1+ dark
-       lacks 1 piece, 1 dark
+       1 slot to fill; lacks 1 dark
        Suggested: wait (the rest is spoken for)
     3. cy: 1 piece, 1+ white
-       lacks 1 piece, 1 white
+       1 slot to fill; lacks 1 white
        Suggested: pack #10 (enough to finish)
     ! #10 white mint star, just out of the kitchen, is cy's only hope.
     ! #01 dark mint heart, in ann's reach, is ann's and bob's only hope (suggested to ann).

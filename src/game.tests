@@ -32,7 +32,7 @@ test "a station shows what's for its packer, and what a neighbor can't do withou
       #99 -                    gone in 1
     Order: 1 piece, 1+ mint
     Box: 1[ ]
-      lacks 1 piece, 1 mint
+      1 slot to fill; lacks 1 mint
     Suggested: pack #02 (enough to finish)
 
     """

@@ -37,7 +37,7 @@ pub fn faults(carton: Carton) -> Text {
   order = carton.order
   var lacks = List<Text>(), parts = List<Text>()
   if carton.empty_slots() > 0 {
-    lacks.push(carton.empty_slots().with_noun("piece", "pieces"))
+    parts.push("{carton.empty_slots().with_noun("slot", "slots")} to fill")
   }
 
   for want in order.wants {

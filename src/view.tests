@@ -4,5 +4,6 @@ expect requirements(spec_order) == "3 pieces, 2+ dark, no nut, no matching shape
 
 test "each kind of fault is named" {
   carton = Carton { order: spec_order, slots: places("-, dark nut star, milk mint star") }
-  expect faults(carton) == "lacks 1 piece, 1 dark; mustn't have nut; slots 2 and 3 match in shape"
+  expect faults(carton)
+    == "1 slot to fill; lacks 1 dark; mustn't have nut; slots 2 and 3 match in shape"
 }
