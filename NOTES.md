@@ -14,3 +14,22 @@
 4. Nobody touches the belt outside their own stretch, or anyone else's hand or box.
 5. When the board calls a piece my only hope it really is, and it misses none.
 6. A finished box speeds the belt up, until it's at top speed.
+
+## Other rules
+- The belt starts full, at 15 steps a minute. Each box adds 2, up to 300.
+- After each 60 steps with nothing shipped, the belt loses half of the speed that it has gained.
+- The belt rests while no station is taken, and starts again at 15.
+- `join` gives the free station nearest the kitchen, unless the player names one.
+- A name is up to 16 ASCII letters or digits, and no two packers' names differ only by case.
+- A packer who leaves drops what they hold. Their box and its order stay for the next one.
+- A box is one row of 3 to 6 slots. One piece can count toward two of its requirements.
+- Putting a piece in a full slot exchanges it for what was there.
+- `return` uses the empty tray in reach that's farthest along, and is refused if there's none.
+- Shipped pieces count as boxed. Those that ride off the end land on the floor, and stay there.
+- A refused command changes nothing, and a mistyped one doesn't end the connection.
+- The board suggests an only hope just to someone whose only hope it is. It then serves whole boxes
+  from the kitchen down, and doesn't search for the share-out that would finish the most.
+- A packer who can't finish from what's on its way has no only hope.
+- Someone with no station can read the board, and hears the news and the talk, but can't speak.
+- A connection ends after 15 minutes of silence, a line of over 512 bytes, or falling 64 KB behind.
+- After a burst of 100 lines, a connection is slowed to 20 a second. Up to 1,000 can be open.
