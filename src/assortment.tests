@@ -1,6 +1,7 @@
+import ./carton { Carton }
 import ./chocolate { Coat, Filling, Shape }
 import ./kitchen { Kitchen }
-import ./samples { can_fill, places, spec_order }
+import ./samples { can_fill, can_finish_box, places, spec_order }
 
 fn on_belt(pieces: [Chocolate]) -> List<Offer> {
   List.filled_by(pieces.size, position => Offer { piece: pieces[position], position })
@@ -42,6 +43,10 @@ test "so do the kitchen's orders" {
   var kitchen = Kitchen(each(0..200))
   order = kitchen.make_order()
   expect agrees_with_model(order, List.filled_by(8, _ => kitchen.make_chocolate()))
+}
+
+test "the quicker model agrees with trying every row" (order: Order, pieces: [Chocolate; 6]) {
+  expect can_finish_box(Carton(order), pieces) == can_fill(order, pieces)
 }
 
 test "the kitchen never sets an order that can't be filled" {

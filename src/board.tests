@@ -1,8 +1,8 @@
 import random
-import ./carton { Order }
+import ./carton { Carton, Order }
 import ./kitchen { Kitchen }
 import ./line { reach, reach_start }
-import ./samples { can_fill, line_with, staffed, wanting }
+import ./samples { can_fill, can_finish_box, line_with, staffed, wanting }
 
 fn board_for(orders: [Order], belt: Str) -> Board { Board(line_with(orders, belt)) }
 
@@ -66,25 +66,51 @@ fn pieces_with(line: Line, at: Size, positions: [Size]) -> List<Chocolate> {
   ).filter_map(place => place)
 }
 
-test "the only hopes are exactly those that trying every row finds" {
-  line = busy_line(each(0..150))
-  for row in Board(line).rows {
+// The longest line, with boxes of every size. The first packer eats most of what comes, so that the
+// rest have only hopes. Some have begun a box, and some have left.
+fn long_line(seed: Int) -> Line {
+  var kitchen = Kitchen(seed), rng = random.stream(seed, 1)
+  var line = staffed(List.filled_by(19, _ => kitchen.make_order()))
+  for _ in 0..200 {
+    line.step(kitchen.make_chocolate())
+    if line.belt[reach] is not none and rng.chance(0.8) {
+      _ = line.pick_up(0, line.tray_number(reach))
+      _ = line.eat(0)
+    }
+
+    at = rng.between(1, 18)
+    _ = line.pick_up(at, line.tray_number(reach_start(at) + rng.below(reach))) catch _ { continue }
+    if rng.chance(0.8) { line.put(at, rng.below(3)) }
+  }
+
+  for _ in 0..3 { line.leave(rng.below(19)) }
+  line
+}
+
+fn by_every_row(order: Order, pieces: [Chocolate]) -> Bool { can_fill(order, pieces) }
+
+fn by_every_likely_row(order: Order, pieces: [Chocolate]) -> Bool {
+  can_finish_box(Carton(order), pieces)
+}
+
+fn expect_exact_hopes(line: Line, model: fn(Order, [Chocolate]) -> Bool) {
+  rows = Board(line).rows
+  stations = List.filled_by(line.stations.size, at => Size(at))
+  expect rows.map(row => row.at) == stations.filter(at => line.stations[at].packer is not none)
+  for row in rows {
     order = line.stations[row.at].carton.order
     coming = List.filled_by(5 * row.at + 10, position => Size(position))
-    is_possible = can_fill(order, pieces_with(line, row.at, coming))
+    is_possible = model(order, pieces_with(line, row.at, coming))
     expect is_possible == (row.outlook is not :waiting)
     expect row.hopes.sorted() == coming.filter(position => {
       is_possible
-        and not can_fill(
-          order,
-          pieces_with(line, row.at, coming.filter(other => other != position)),
-        )
+        and line.belt[position] is not none
+        and not model(order, pieces_with(line, row.at, coming.filter(other => other != position)))
     })
   }
 }
 
-test "suggestions can be followed, and finish each box that the board says they will" {
-  line = busy_line(each(0..500))
+fn expect_sound_suggestions(line: Line) {
   board = Board(line)
   for row in board.rows {
     order = line.stations[row.at].carton.order
@@ -101,5 +127,55 @@ test "suggestions can be followed, and finish each box that the board says they 
 
     expect pieces.size <= order.size
     expect can_fill(order, pieces) == (row.outlook is :can_finish)
+
+    // Nobody is told that the rest is spoken for while what's unclaimed would do.
+    coming = List.filled_by(5 * row.at + 10, position => Size(position))
+    unclaimed = coming.filter(position => board.suggested_to[position] is none)
+    expect by_every_likely_row(order, pieces_with(line, row.at, positions + unclaimed))
+      == (row.outlook is :can_finish)
+    expect row.hopes.all(position => board.suggested_to[position] is not none)
+  }
+}
+
+test "the only hopes are exactly those that trying every row finds" {
+  expect_exact_hopes(busy_line(each(0..150)), by_every_row)
+}
+
+test "so are those of every station on the longest line, for every size of box" {
+  expect_exact_hopes(long_line(each(0..40)), by_every_likely_row)
+}
+
+test "suggestions can be followed, and finish each box that the board says they will" {
+  expect_sound_suggestions(busy_line(each(0..500)))
+}
+
+test "so can the suggestions on the longest line" {
+  expect_sound_suggestions(long_line(each(0..40)))
+}
+
+test "the long lines have only hopes at every station and in every size of box, and each outlook" {
+  var hopeful = Set<Int>(), sizes = Set<Int>(), outlooks = Set<Outlook>()
+  for seed in 0..40 {
+    line = long_line(seed)
+    for row in Board(line).rows {
+      if row.at >= 10 { outlooks.add(row.outlook) }
+      if row.hopes.is_empty() { continue }
+      hopeful.add(row.at)
+      sizes.add(line.stations[row.at].carton.order.size)
+    }
+  }
+
+  expect hopeful.size == 19 and sizes == Set.of([3, 4, 5, 6]) and outlooks.size == 3
+}
+
+test "a piece is a packer's only hope from the kitchen to the end of their reach, and not after" {
+  var line = staffed(List.filled(19, wanting([:coat(:dark)])))
+  line.step(Chocolate { coat: :dark, filling: :nut, shape: :star })
+  for position in 0..100 {
+    board = Board(line)
+    ahead = List.filled_by(19, at => Size(at)).filter(at => position < 5 * at + 10)
+    expect board.hoping_for(position) == ahead
+    expect board.suggested_to[position] == ahead[0]
+    line.step(Chocolate { coat: :milk, filling: :nut, shape: :star })
   }
 }

@@ -34,6 +34,20 @@ pub fn can_fill(order: Order, pieces: [Chocolate], row: [Chocolate?] = []) -> Bo
   false
 }
 
+// The same, but fast enough for a box of six: it gives up on a row that no more pieces could mend.
+pub fn can_finish_box(carton: Carton, pieces: [Chocolate]) -> Bool {
+  if carton.has_banned_piece() or carton.find_clash() is not none { return false }
+  if carton.order.wants.any(want => carton.lack(want) > carton.empty_slots()) { return false }
+  slot = carton.slots.find(none) else return carton.is_ready()
+  var fuller = carton
+  for i, piece in pieces {
+    fuller.slots[slot] = piece
+    if can_finish_box(fuller, pieces[..i] + pieces[i + 1..]) { return true }
+  }
+
+  false
+}
+
 // An order for one piece of each of these qualities.
 pub fn wanting(qualities: [Quality]) -> Order {
   Order { size: qualities.size, wants: qualities.map(quality => Want { count: 1, quality }) }
@@ -42,7 +56,10 @@ pub fn wanting(qualities: [Quality]) -> Order {
 pub fn staffed(orders: [Order]) -> Line {
   names = ["ann", "bob", "cy"]
   var line = Line(orders)
-  for guest in 0..orders.size { _ = line.join(Packer { guest, name: names[guest] }, none) }
+  for guest in 0..orders.size {
+    _ = line.join(Packer { guest, name: names.get(guest) else "p{guest}" }, none)
+  }
+
   line
 }
 
