@@ -1,16 +1,20 @@
+import random
 import ./command
 import ./samples { line_with, wanting }
 
 const ann = 0
 const bob = 1
 
-// Ann wants a mint and Bob a dark piece. `in_reach` is what Ann can reach, and milk nuts follow it.
-fn game_with(in_reach: Str) -> Game {
+// Ann wants a mint and Bob a dark piece. The kitchen's next two pieces are neither.
+fn game_on(belt: Str) -> Game {
   orders = [wanting([:filling(:mint)]), wanting([:coat(:dark)])]
-  var game = Game(line_with(orders, "milk nut round, ".repeat(5) + in_reach), Kitchen(1))
+  var game = Game(line_with(orders, belt), Kitchen(0))
   for _ in orders { _ = game.guests.add() }
   game
 }
+
+// `in_reach` is what Ann can reach, and milk nuts follow it.
+fn game_with(in_reach: Str) -> Game { game_on("milk nut round, ".repeat(5) + in_reach) }
 
 fn Game.hear(edit self, guest: GuestId) -> Text { @guests.take_outbox(guest).text }
 
@@ -18,6 +22,11 @@ fn Game.enter(edit self, guest: GuestId, input: Str) -> Text {
   var tx = Tx.for_test()
   @run(edit tx, guest, command.parse(input))
   @hear(guest)
+}
+
+fn Game.advance(edit self) {
+  var tx = Tx.for_test()
+  @step(edit tx)
 }
 
 test "a station shows what's for its packer, and what a neighbor can't do without" {
@@ -61,11 +70,39 @@ test "someone who has left has no only hope" {
   expect not game.enter(ann, each("look", "board", "take 1")).contains("only hope")
 }
 
+test "a step that carries a neighbor's only hope into reach says so once, even in quiet mode" {
+  var game = game_on("{"milk nut round, ".repeat(4)} dark nut star")
+  is_quiet = each(false, true)
+  if is_quiet { _ = game.enter(ann, "quiet") }
+  game.advance()
+  arrival = if is_quiet { "" } else { "> #01 dark nut star\n" }
+  expect game.hear(ann) == "{arrival}! #01 dark nut star, in your reach, is bob's only hope.\n"
+  game.advance()
+  expect not game.hear(ann).contains("only hope")
+}
+
+test "a join points out the newcomer's only hope, and the only hopes in their reach" {
+  var game = game_with("dark nut star")
+  (guest, name) = each((ann, "ann"), (bob, "bob"))
+  _ = game.enter(guest, "leave")
+  _ = game.hear(ann)
+  reply = game.enter(guest, "join {name}")
+  heard = if guest == ann { reply } else { game.hear(ann) }
+  expect heard.ends_with("! #01 dark nut star, in your reach, is bob's only hope.\n")
+}
+
+test "an arriving tray is marked for the packer that it's suggested to, and for no other" {
+  var game = game_with("{"milk nut round, ".repeat(4)} dark nut star")
+  game.advance()
+  expect game.hear(bob).starts_with("> #01 dark nut star  <- for you\n")
+  expect game.hear(ann) == "> #06 milk nut round\n"
+}
+
 type Slot = Int where 0 <= it <= 6
 type Action = step | join | leave | ship | look | board | pack(offset: Slot) | move(Move)
 type Player = Int where 0 <= it <= 2
 
-fn Game.act(edit self, guest: Player, action: Action) {
+fn Game.act(edit self, guest: GuestId, action: Action) {
   var tx = Tx.for_test()
   request: Command = match action {
     :step => return @step(edit tx)
@@ -94,4 +131,79 @@ test "whatever players do, nothing panics and the board is up to date" (
     expect game.board == Board(game.line)
     expect game.line.is_staffed() or game.alerts.is_empty()
   }
+}
+
+// What a packer should know about the only hopes in their reach, worked out from the board's rows.
+fn Game.due_alerts(self, guest: GuestId) -> List<Text> {
+  at = @line.station_of(guest) else return []
+  var due = List<Text>()
+  for position in 5 * at + 5..5 * at + 10 {
+    hopefuls = @board.rows.filter(row => row.hopes.has(position)).map(row => row.at)
+    if hopefuls.is_empty() { continue }
+    owners = hopefuls.map(other => if other == at { "your" } else { "{@line.name_at(other)}'s" })
+    taker = @board.suggested_to[position] else panic("an only hope is suggested to nobody")
+    name = if taker == at { "you" } else { @line.name_at(taker) }
+    note = if hopefuls.size > 1 { " (suggested to {name})" } else { "" }
+    due.push(
+      "! {view.tray(@line, position)}, in your reach, is {owners.join(" and ")} only hope{note}."
+    )
+  }
+
+  due
+}
+
+fn Game.due_arrival(self, guest: GuestId) -> Text? {
+  at = try @line.station_of(guest)
+  mark = if @board.suggested_to[5 * at + 5] == at { "  <- for you" } else { "" }
+  "> {view.tray(@line, 5 * at + 5)}{mark}"
+}
+
+// Packs what's suggested, more or less, so that boxes ship and only hopes come and go.
+fn Game.likely_action(self, guest: GuestId, edit rng: random.Rng) -> Action {
+  at = @line.station_of(guest) else return :join
+  station = @line.stations[at]
+  if rng.chance(0.02) { return :leave }
+  if rng.chance(0.3) { return :step }
+  if station.carton.is_ready() { return :ship }
+  if station.hand is not none {
+    return :move(if rng.chance(0.5) { :put_back } else { :drop })
+  }
+
+  if @board.suggested_to[5 * at + 5..5 * at + 10].find(at) is some(offset) {
+    return :pack(1 + offset)
+  }
+
+  slot = rng.below(station.carton.order.size)
+  match rng.below(20) {
+    0 => :move(:eat(slot))
+    1..=4 => :move(:pick_up(@line.tray_number(5 * at + 5 + rng.below(5))))
+    else => :move(:swap_slots(slot, rng.below(3)))
+  }
+}
+
+test "through a long game, packers hear of each arrival and each new only hope, and of no other" {
+  seed = each(0..6)
+  var kitchen = Kitchen(seed), rng = random.stream(seed, 1)
+  var game = Game(Line(List.filled_by(6, _ => kitchen.make_order())), kitchen)
+  guests = List.filled_by(6, _ => game.guests.add())
+  var alert_count = 0
+  for _ in 0..1200 {
+    actor = rng.below(6)
+    action = game.likely_action(actor, edit rng)
+    known = guests.map(guest => game.due_alerts(guest))
+    var draft = game
+    draft.act(actor, action) catch _ { continue }
+    game = draft
+    expect game.board == Board(game.line)
+    for guest in guests {
+      heard = game.hear(guest).lines().map(row => Text(row))
+      news = game.due_alerts(guest).filter(alert => not known[guest].has(alert))
+      expect heard.filter(row => row.starts_with("! ")) == news
+      expect heard.first_where(row => row.starts_with("> "))
+        == if action is :step { game.due_arrival(guest) } else { none }
+      alert_count += news.size
+    }
+  }
+
+  expect alert_count >= 20 and game.line.boxes_shipped >= 5
 }
