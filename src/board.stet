@@ -22,6 +22,8 @@ pub type Board {
 }
 
 pub fn Board.new(line: Line) -> Board {
+  claim result.suggested_to.size == line.belt.size
+
   var board = Board { rows: [], suggested_to: List.filled(line.belt.size, none) }
   var rows = List<Row>()
   for at, station in line.stations {
@@ -52,6 +54,8 @@ pub fn Board.suggestions(self, at: Size) -> List<Size> {
   claim every position in result {
     position < @suggested_to.size and @suggested_to[position] == some(at)
   }
+
+  claim every position, station in @suggested_to { station != some(at) or result.has(position) }
 
   var positions = List<Size>()
   for position, station in reverse @suggested_to {

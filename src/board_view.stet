@@ -24,8 +24,20 @@ pub fn whole(line: Line, board: Board) -> Text {
   rows.join("\n")
 }
 
+// The trays that are suggested to a station, as players see them.
+fn suggested_labels(line: Line, board: Board, at: Size) -> List<Text> {
+  board.suggestions(at).map(position => view.tray_label(line, position))
+}
+
+pub proof fn no_label_is_suggested_twice(line: Line, board: Board, one: Size, other: Size) {
+  require board.suggested_to.size == line.belt.size, one != other
+  claim every label in suggested_labels(line, board, one) {
+    not suggested_labels(line, board, other).has(label)
+  }
+}
+
 pub fn advice(line: Line, board: Board, row: Row) -> Text {
-  labels = board.suggestions(row.at).map(position => view.tray_label(line, position))
+  labels = suggested_labels(line, board, row.at)
   var steps = List<Text>()
   if not labels.is_empty() { steps.push("pack {labels.join(" ")}") }
   for spare in row.spares { steps.push("give up the {spare.name()}") }

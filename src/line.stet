@@ -85,6 +85,7 @@ pub type Line {
   quiet_steps: Size = 0,
 }
   claim @belt.size == reach * (@stations.size + 1)
+  claim @belt.size <= tray_numbers
 
   // Everything that leaves the kitchen is somewhere, and nothing is copied or turns into another
   // kind.
@@ -123,6 +124,12 @@ pub fn Line.new(orders: [Order]) -> Line {
 
 // Moves every tray along by one. The last one tips onto the floor, and `fresh` rides the first.
 pub fn Line.step(edit self, fresh: Chocolate) {
+  claim @stations == old @stations
+  claim every position in 1..@belt.size {
+    @belt[position] == (old @belt)[position - 1]
+      and @tray_number(position) == (old self).tray_number(position - 1)
+  }
+
   if @belt.remove(@belt.size - 1) is some(fallen) { @floor.add(fallen) }
   @belt.insert(0, fresh)
   @made.add(fresh)
@@ -141,6 +148,11 @@ pub fn Line.is_staffed(self) -> Bool { @stations.any(station => station.packer i
 // A tray keeps its number as it moves, so a command that's typed late can't get the wrong piece.
 pub fn Line.tray_number(self, position: Size) -> Int {
   (@made.count - position).floor_mod(tray_numbers)
+}
+
+pub proof fn no_two_trays_share_a_number(line: Line, one: Size, other: Size) {
+  require one < line.belt.size, other < line.belt.size, one != other
+  claim line.tray_number(one) != line.tray_number(other)
 }
 
 pub data Stocktake { on_belt: Int, held: Int, boxed: Int, eaten: Int, on_floor: Int }
@@ -212,6 +224,18 @@ spec fn keeps_to_station(before: Line, after: Line, at: Int) -> Bool {
 pub fn Line.pick_up(edit self, at: Size, number: Int) -> Size {
   require at < @stations.size
   claim keeps_to_station(old self, self, at)
+  claim if succeeds {
+    result / reach == at + 1
+      and (old self).tray_number(result) == number
+      and @stations[at].hand == (old @belt)[result]
+  }
+
+  // An empty hand can take any piece in reach, by the number that it's shown with.
+  claim every position, tray in old @belt {
+    if position / reach == at + 1 and tray is not none and (old @stations)[at].hand is none {
+      if (old self).tray_number(position) == number { succeeds and result == position }
+    }
+  }
 
   if @stations[at].hand is not none { fail Refusal.hand_full }
   position = @find_in_reach(at, number) else fail Refusal.out_of_reach

@@ -34,6 +34,8 @@ pub fn arrival(line: Line, board: Board, at: Size) -> Text {
 }
 
 fn pointer(board: Board, position: Size, at: Size) -> Text {
+  claim (result != "") == (board.suggested_to.get(position) == some(some(at)))
+
   if board.suggestions(at).has(position) { "  <- for you" } else { "" }
 }
 

@@ -12,6 +12,11 @@ pub fn tray_label(line: Line, position: Size) -> Text {
   "#{line.tray_number(position).zero_pad(2)}"
 }
 
+pub proof fn no_two_trays_share_a_label(line: Line, one: Size, other: Size) {
+  require one < line.belt.size, other < line.belt.size, one != other
+  claim tray_label(line, one) != tray_label(line, other)
+}
+
 pub fn hand(line: Line, at: Size) -> Text { "Hand: {line.stations[at].hand?.name() else "empty"}" }
 
 // A packer's box, what's wrong with it, and anything that they hold.
