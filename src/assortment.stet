@@ -1,24 +1,50 @@
 // Finds pieces that would fill an order. Arranging them is left to the packer: a row can keep
 // matching pieces apart exactly when no more than half of it, rounded up, match each other.
-import ./carton { Order, Want }
-import ./chocolate { Chocolate }
+import ./arrangement { arranged, boxed, having, is_assortment, matching }
+import ./bag { is_drawn_from }
+import ./carton { Order, Want, meets }
+import ./chocolate { Chocolate, Quality }
+
+part proofs/assortment
 
 // A piece that a packer could use, and where it is on the belt unless they have it already.
 pub data Offer { piece: Chocolate, position: Size? }
 
+pub spec fn pieces_of(offers: [Offer]) -> [Chocolate] { offers.map(offer => offer.piece) }
+
 // Returns none only if no choice of the offers fills the order. Earlier offers are preferred.
-pub fn find(order: Order, offers: [Offer]) -> List<Offer>? { complete(order, [], offers) }
+pub fn find(order: Order, offers: [Offer]) -> List<Offer>? {
+  claim if result is some(found) {
+    is_drawn_from(found, offers) and is_assortment(order, pieces_of(found))
+  }
+
+  complete(order, [], offers)
+}
 
 fn complete(order: Order, chosen: [Offer], offers: [Offer]) -> List<Offer>? {
+  proved require is_a_start(order, chosen)
+  claim if result is some(found) {
+    is_assortment(order, pieces_of(found)) and every offer: Offer {
+      found.count_of(offer) <= chosen.count_of(offer) + offers.count_of(offer)
+    }
+  }
+
   claim terminates
   decreases offers.size
 
   unmet = order.wants.filter(want => lack(want, chosen) > 0)
-  if chosen.size == order.size and unmet.is_empty() { return copy chosen }
+  if chosen.size == order.size and unmet.is_empty() {
+    proof a_full_start_is_an_assortment(order, chosen)
+    return copy chosen
+  }
 
   var left = offers.filter(offer => can_add(order, chosen, offer.piece))
   while not left.is_empty() and might_be_enough(order, chosen, left) {
+    invariant every offer in left { can_add(order, chosen, offer.piece) }
+    invariant every offer: Offer { left.count_of(offer) <= offers.count_of(offer) }
+
     tried = left.remove(0)
+    proof adding_keeps_a_start(order, chosen, tried)
 
     // allow(deep-input): each level fills a slot, and a box has six at most.
     if complete(order, chosen + [tried], left) is some(found) { return found }
