@@ -12,13 +12,22 @@ pub data Offer { piece: Chocolate, position: Size? }
 
 pub spec fn pieces_of(offers: [Offer]) -> [Chocolate] { offers.map(offer => offer.piece) }
 
-// Returns none only if no choice of the offers fills the order. Earlier offers are preferred.
+// Whether some of these pieces, laid in some row, make a box that can ship.
+pub spec fn can_be_filled(order: Order, pieces: [Chocolate]) -> Bool {
+  any row: List<Chocolate> { is_drawn_from(row, pieces) and meets(boxed(row), order) }
+}
+
+// Earlier offers are preferred.
 pub fn find(order: Order, offers: [Offer]) -> List<Offer>? {
+  claim (result is not none) == can_be_filled(order, pieces_of(offers))
   claim if result is some(found) {
     is_drawn_from(found, offers) and is_assortment(order, pieces_of(found))
   }
 
-  complete(order, [], offers)
+  answer = complete(order, [], offers)
+  proof an_answer_can_be_arranged(order, answer, offers)
+  proof a_finished_box_completes_an_empty_one(order, offers)
+  answer
 }
 
 fn complete(order: Order, chosen: [Offer], offers: [Offer]) -> List<Offer>? {
@@ -29,6 +38,7 @@ fn complete(order: Order, chosen: [Offer], offers: [Offer]) -> List<Offer>? {
     }
   }
 
+  claim if result is none { not can_complete(order, chosen, offers) }
   claim terminates
   decreases offers.size
 
@@ -39,10 +49,14 @@ fn complete(order: Order, chosen: [Offer], offers: [Offer]) -> List<Offer>? {
   }
 
   var left = offers.filter(offer => can_add(order, chosen, offer.piece))
+  proof only_what_can_be_added_helps(order, chosen, offers)
   while not left.is_empty() and might_be_enough(order, chosen, left) {
     invariant every offer in left { can_add(order, chosen, offer.piece) }
     invariant every offer: Offer { left.count_of(offer) <= offers.count_of(offer) }
 
+    invariant if can_complete(order, chosen, offers) { can_complete(order, chosen, left) }
+
+    spec untried = left
     tried = left.remove(0)
     proof adding_keeps_a_start(order, chosen, tried)
 
@@ -51,8 +65,10 @@ fn complete(order: Order, chosen: [Offer], offers: [Offer]) -> List<Offer>? {
 
     // A piece that's no better than this one would fail in the same way.
     left.retain(offer => not is_as_good(order, unmet, tried.piece, offer.piece))
+    proof nothing_worse_helps(order, chosen, unmet, untried)
   }
 
+  proof no_live_end_is_cut_off(order, chosen, left)
   none
 }
 
