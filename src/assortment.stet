@@ -24,10 +24,10 @@ pub fn find(order: Order, offers: [Offer]) -> List<Offer>? {
     is_drawn_from(found, offers) and is_assortment(order, pieces_of(found))
   }
 
-  answer = complete(order, [], offers)
-  proof an_answer_can_be_arranged(order, answer, offers)
   proof a_finished_box_completes_an_empty_one(order, offers)
-  answer
+  found = try complete(order, [], offers)
+  proof an_assortment_fills_it(order, found, offers)
+  found
 }
 
 fn complete(order: Order, chosen: [Offer], offers: [Offer]) -> List<Offer>? {

@@ -1,8 +1,13 @@
 // The shared board works out who can still finish, which pieces they can't finish without, and who
 // should take what. It only advises: anyone may take anything that they can reach.
-import ./assortment { Offer }
+import ./arrangement
+import ./assortment { Offer, can_be_filled, pieces_of }
+import ./bag { is_drawn_from }
+import ./carton { Order }
 import ./chocolate { Chocolate }
-import ./line { Line, reach_end }
+import ./line { Line, Station, reach, reach_end }
+
+part proofs/board
 
 pub type Outlook =
   | can_finish  // with the pieces that the board suggests
@@ -19,6 +24,31 @@ pub data Row {
 pub type Board {
   pub readonly rows: List<Row>,            // one for each packer, starting at the kitchen
   pub readonly suggested_to: List<Size?>,  // the one station, if any, for each belt position
+}
+
+// The trays that aren't yet past a station.
+spec fn coming_to(line: Line, at: Size) -> [Chocolate?] { line.belt.first_items(reach * (at + 2)) }
+
+// Whether a packer could ship from what's in their box, in their hand and on these trays.
+spec fn can_finish(station: Station, trays: [Chocolate?]) -> Bool {
+  places = station.carton.slots + [station.hand] + trays
+  can_be_filled(station.carton.order, places.filter_map(place => place))
+}
+
+spec fn is_only_hope(station: Station, trays: [Chocolate?], position: Size) -> Bool {
+  position < trays.size
+    and can_finish(station, trays)
+    and not can_finish(station, trays.with_item_at(position, none))
+}
+
+// Whether a row of the board tells the truth about its station.
+spec fn is_true(row: Row, line: Line) -> Bool {
+  row.at < line.stations.size
+    and (row.outlook is :waiting) != can_finish(line.stations[row.at], coming_to(line, row.at))
+    and every position: Size {
+      row.hopes.has(position)
+        == is_only_hope(line.stations[row.at], coming_to(line, row.at), position)
+    }
 }
 
 pub fn Board.new(line: Line) -> Board {
@@ -77,13 +107,31 @@ pub fn Board.hoping_for(self, position: Size) -> List<Size> {
 
 // All that a packer could still use: their box, their hand, and then the belt, soonest first.
 fn offers_to(line: Line, at: Size) -> List<Offer> {
+  claim if at < line.stations.size { lists(result, line.stations[at], coming_to(line, at)) }
+
   station = line.stations[at]
   var offers = List<Offer>()
-  for place in station.carton.slots + [station.hand] {
+  places = station.carton.slots + [station.hand]
+  for i, place in places {
+    invariant every offer in offers { offer.position is none }
+    invariant every kind: Chocolate { supply(offers, kind) == places[..i].count_of(some(kind)) }
+
     if place is some(piece) { offers.push(Offer { piece, position: none }) }
   }
 
   for position in reverse 0..reach_end(at) {
+    invariant every kind: Chocolate {
+      supply(offers, kind)
+        == places.count_of(some(kind)) + line.belt[position..reach_end(at)].count_of(some(kind))
+    }
+
+    invariant every kind: Chocolate {
+      every other: Size {
+        offers.count(offer => offer.piece == kind and offer.position == some(other))
+          == Int(position <= other < reach_end(at) and line.belt[other] == some(kind))
+      }
+    }
+
     if line.belt[position] is some(piece) { offers.push(Offer { piece, position }) }
   }
 
@@ -93,12 +141,24 @@ fn offers_to(line: Line, at: Size) -> List<Offer> {
 // How a packer would stand with the belt to themselves. An only hope is in every assortment that
 // fills the order, so it's enough to try doing without each piece of one.
 fn assess(line: Line, at: Size) -> Row {
+  claim result.at == at and is_true(result, line)
+
   order = line.stations[at].carton.order
   offers = offers_to(line, at)
+  spec station = line.stations[at]
+  spec trays = coming_to(line, at)
+  proof offers_stand_for_places(offers, station, trays)
   found = assortment.find(order, offers) else return Row { at, outlook: :waiting }
   hopes = positions_of(found).filter(position => {
     assortment.find(order, offers.filter(offer => offer.position != some(position))) is none
   })
+
+  prove every position: Size {
+    hopes.has(position) == is_only_hope(station, trays, position)
+  } by {
+    doing_without(offers, station, trays, position)
+    an_unused_piece_is_not_missed(order, found, offers, position)
+  }
 
   Row { at, outlook: :contested, hopes }
 }

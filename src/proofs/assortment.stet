@@ -33,14 +33,10 @@ spec fn can_complete(order: Order, chosen: [Offer], offers: [Offer]) -> Bool {
   any extra: List<Chocolate> { completes(order, chosen, offers, extra) }
 }
 
-proof fn an_answer_can_be_arranged(order: Order, answer: List<Offer>?, offers: [Offer]) {
-  require if answer is some(found) {
-    is_drawn_from(found, offers) and is_assortment(order, pieces_of(found))
-  }
+pub proof fn an_assortment_fills_it(order: Order, found: [Offer], offers: [Offer]) {
+  require is_drawn_from(found, offers), is_assortment(order, pieces_of(found))
+  claim can_be_filled(order, pieces_of(offers))
 
-  claim answer is none or can_be_filled(order, pieces_of(offers))
-
-  found = answer else return
   row = arranged(order, pieces_of(found), none)
   arrangement.an_assortment_can_be_arranged(order, pieces_of(found))
   prove every kind in row { row.count_of(kind) <= pieces_of(offers).count_of(kind) } by {
