@@ -41,18 +41,27 @@ spec fn is_only_hope(station: Station, trays: [Chocolate?], position: Size) -> B
     and not can_finish(station, trays.with_item_at(position, none))
 }
 
+spec fn has_packer(line: Line, at: Size) -> Bool {
+  at < line.stations.size and line.stations[at].packer is not none
+}
+
+spec fn hopes_for(line: Line, at: Size, position: Size) -> Bool {
+  has_packer(line, at) and is_only_hope(line.stations[at], coming_to(line, at), position)
+}
+
 // Whether a row of the board tells the truth about its station.
 spec fn is_true(row: Row, line: Line) -> Bool {
-  row.at < line.stations.size
+  has_packer(line, row.at)
     and (row.outlook is :waiting) != can_finish(line.stations[row.at], coming_to(line, row.at))
-    and every position: Size {
-      row.hopes.has(position)
-        == is_only_hope(line.stations[row.at], coming_to(line, row.at), position)
-    }
+    and every position: Size { row.hopes.has(position) == hopes_for(line, row.at, position) }
 }
 
 pub fn Board.new(line: Line) -> Board {
   claim result.suggested_to.size == line.belt.size
+  claim every row in result.rows { is_true(row, line) }
+  claim every at: Size {
+    result.rows.count(row => row.at == at) == Int(has_packer(line, at))
+  }
 
   var board = Board { rows: [], suggested_to: List.filled(line.belt.size, none) }
   var rows = List<Row>()
@@ -105,6 +114,20 @@ pub fn Board.hoping_for(self, position: Size) -> List<Size> {
   @rows.filter(row => row.hopes.has(position)).map(row => row.at)
 }
 
+pub proof fn only_hopes_are_real_and_none_is_missed(
+  line: Line,
+  board: Board,
+  at: Size,
+  position: Size,
+) {
+  require board == Board(line)
+  claim board.hoping_for(position).has(at) == hopes_for(line, at, position)
+
+  count_range(board.rows, row => row.at == at)
+  prove board.hoping_for(position).has(at)
+    == any row in board.rows { row.at == at and row.hopes.has(position) }
+}
+
 // All that a packer could still use: their box, their hand, and then the belt, soonest first.
 fn offers_to(line: Line, at: Size) -> List<Offer> {
   claim if at < line.stations.size { lists(result, line.stations[at], coming_to(line, at)) }
@@ -141,6 +164,7 @@ fn offers_to(line: Line, at: Size) -> List<Offer> {
 // How a packer would stand with the belt to themselves. An only hope is in every assortment that
 // fills the order, so it's enough to try doing without each piece of one.
 fn assess(line: Line, at: Size) -> Row {
+  proved require has_packer(line, at)
   claim result.at == at and is_true(result, line)
 
   order = line.stations[at].carton.order
@@ -180,8 +204,12 @@ fn Board.open_offers(self, line: Line, at: Size) -> List<Offer> {
 fn Board.taker(self, offer: Offer) -> Size? { @suggested_to[try offer.position] }
 
 fn Board.plan_whole_box(edit self, line: Line, edit row: Row) {
+  proved require is_true(row, line)
+  claim is_true(row, line) and row.at == old row.at
+
   offers = @open_offers(line, row.at)
   plan = assortment.find(line.stations[row.at].carton.order, offers) else return
+  proof some_offers_are_enough(offers, line.stations[row.at], coming_to(line, row.at))
   @suggest(row.at, positions_of(plan))
   row.spares = spares(offers, plan)
   row.outlook = :can_finish

@@ -83,3 +83,18 @@ proof fn an_unused_piece_is_not_missed(
     assortment.an_assortment_fills_it(order, found, others)
   }
 }
+
+proof fn some_offers_are_enough(offers: [Offer], station: Station, trays: [Chocolate?]) {
+  spec places = station.carton.slots + [station.hand] + trays
+
+  require every kind: Chocolate { supply(offers, kind) <= places.count_of(some(kind)) }
+
+  claim if can_be_filled(station.carton.order, pieces_of(offers)) { can_finish(station, trays) }
+
+  pieces = places.filter_map(place => place)
+  prove every kind: Chocolate { pieces_of(offers).count_of(kind) <= pieces.count_of(kind) } by {
+    count_places(places, kind)
+  }
+
+  more_never_hurts(station.carton.order, pieces_of(offers), pieces)
+}
