@@ -63,24 +63,33 @@ pub fn Board.new(line: Line) -> Board {
     result.rows.count(row => row.at == at) == Int(has_packer(line, at))
   }
 
+  // An only hope is always suggested, and never to a packer who could do without it.
+  claim every at: Size {
+    every position, taker in result.suggested_to {
+      if hopes_for(line, at, position) { taker is some(other) and hopes_for(line, other, position) }
+    }
+  }
+
   var board = Board { rows: [], suggested_to: List.filled(line.belt.size, none) }
   var rows = List<Row>()
   for at, station in line.stations {
     if station.packer is not none { rows.push(assess(line, at)) }
   }
 
-  // Only hopes are set aside before anything else, and first for those who can have all of theirs.
-  for row in rows {
-    if row.hopes.all(position => board.suggested_to[position] is none) {
-      board.suggest(row.at, row.hopes)
-    }
-  }
-
-  for row in rows { board.suggest(row.at, row.hopes) }
+  board.set_hopes_aside(rows)
+  spec set_aside = board
+  proof hopes_go_to_the_hopeful(line, rows, set_aside)
 
   // Whole boxes come next, and those who can't finish share what's left.
-  for edit row in rows { board.plan_whole_box(line, edit row) }
   for edit row in rows {
+    invariant keeps_suggestions(set_aside, board)
+
+    board.plan_whole_box(line, edit row)
+  }
+
+  for edit row in rows {
+    invariant keeps_suggestions(set_aside, board)
+
     if row.outlook is not :can_finish { board.plan_a_start(line, edit row) }
   }
 
@@ -189,8 +198,34 @@ fn assess(line: Line, at: Size) -> Row {
 
 fn positions_of(offers: [Offer]) -> List<Size> { offers.filter_map(offer => offer.position) }
 
+// Only hopes are set aside before anything else, and first for those who can have all of theirs.
+fn Board.set_hopes_aside(edit self, rows: [Row]) {
+  proved require suggests_only_hopes(self, rows)
+  claim suggests_only_hopes(self, rows) and keeps_suggestions(old self, self)
+  claim suggests_every_hope(self, rows)
+
+  for row in rows {
+    invariant suggests_only_hopes(self, rows) and keeps_suggestions(old self, self)
+
+    if row.hopes.all(position => @suggested_to[position] is none) { @suggest(row.at, row.hopes) }
+  }
+
+  for i, row in rows {
+    invariant suggests_only_hopes(self, rows) and keeps_suggestions(old self, self)
+    invariant suggests_every_hope(self, rows[..i])
+
+    @suggest(row.at, row.hopes)
+  }
+}
+
 // A piece that's already suggested to someone stays theirs.
 fn Board.suggest(edit self, at: Size, positions: [Size]) {
+  claim @suggested_to.size == old @suggested_to.size
+  claim every position, taker in old @suggested_to {
+    @suggested_to[position]
+      == if taker is none and positions.has(position) { some(at) } else { taker }
+  }
+
   for position in positions {
     if @suggested_to[position] is none { @suggested_to[position] = at }
   }
@@ -206,6 +241,7 @@ fn Board.taker(self, offer: Offer) -> Size? { @suggested_to[try offer.position] 
 fn Board.plan_whole_box(edit self, line: Line, edit row: Row) {
   proved require is_true(row, line)
   claim is_true(row, line) and row.at == old row.at
+  claim keeps_suggestions(old self, self)
 
   offers = @open_offers(line, row.at)
   plan = assortment.find(line.stations[row.at].carton.order, offers) else return
@@ -216,6 +252,8 @@ fn Board.plan_whole_box(edit self, line: Line, edit row: Row) {
 }
 
 fn Board.plan_a_start(edit self, line: Line, edit row: Row) {
+  claim keeps_suggestions(old self, self)
+
   offers = @open_offers(line, row.at)
   plan = assortment.make_a_start(
     line.stations[row.at].carton.order,

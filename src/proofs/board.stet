@@ -98,3 +98,37 @@ proof fn some_offers_are_enough(offers: [Offer], station: Station, trays: [Choco
 
   more_never_hurts(station.carton.order, pieces_of(offers), pieces)
 }
+
+spec fn suggests_only_hopes(board: Board, rows: [Row]) -> Bool {
+  every position, taker in board.suggested_to {
+    if taker is some(at) {
+      any row in rows { row.at == at and row.hopes.has(position) }
+    }
+  }
+}
+
+spec fn suggests_every_hope(board: Board, rows: [Row]) -> Bool {
+  every row in rows {
+    every position, taker in board.suggested_to { taker is not none or not row.hopes.has(position) }
+  }
+}
+
+spec fn keeps_suggestions(before: Board, after: Board) -> Bool {
+  after.suggested_to.size == before.suggested_to.size
+    and every position, taker in before.suggested_to {
+      taker is none or after.suggested_to[position] == taker
+    }
+}
+
+proof fn hopes_go_to_the_hopeful(line: Line, rows: [Row], board: Board) {
+  require every row in rows { is_true(row, line) }
+  require every at: Size { rows.count(row => row.at == at) == Int(has_packer(line, at)) }
+  require suggests_only_hopes(board, rows), suggests_every_hope(board, rows)
+  claim every at: Size {
+    every position, taker in board.suggested_to {
+      if hopes_for(line, at, position) { taker is some(other) and hopes_for(line, other, position) }
+    }
+  } by {
+    count_range(rows, row => row.at == at)
+  }
+}
