@@ -21,6 +21,7 @@ pub type Game {
   kitchen: Kitchen,
   pub guests: Guests,
 }
+  claim @board == Board(@line)
 
 fn Game.new(take line: Line, take kitchen: Kitchen) -> Game {
   Game { board: Board(line), line, kitchen, guests: Guests() }
@@ -119,39 +120,43 @@ fn Game.leave(edit self, edit tx: Tx, at: Size) {
 
 fn Game.move(edit self, edit tx: Tx, guest: GuestId, move: Move) {
   at = @station_of(guest)
+
+  // A move can be refused partway, so the line and its board are only replaced once it's made.
+  var line = @line
   match move {
-    :pick_up(tray) => @pick_up(edit tx, at, tray)
-    :put(slot) => @line.put(at, slot)
+    :pick_up(tray) => @pick_up(edit tx, edit line, at, tray)
+    :put(slot) => line.put(at, slot)
     :pack(tray, slot) => {
-      @pick_up(edit tx, at, tray)
-      @line.put(at, slot)
+      @pick_up(edit tx, edit line, at, tray)
+      line.put(at, slot)
     }
-    :lift(slot) => @line.lift(at, slot)
-    :swap_slots(one, other) => @line.swap_slots(at, one, other)
+    :lift(slot) => line.lift(at, slot)
+    :swap_slots(one, other) => line.swap_slots(at, one, other)
     :put_back => {
-      position = @line.put_back(at)
-      @guests.tell(edit tx, guest, "It rides on as {view.tray(@line, position)}.")
+      position = line.put_back(at)
+      @guests.tell(edit tx, guest, "It rides on as {view.tray(line, position)}.")
     }
     :eat(from) => {
-      if from is some(slot) { @line.lift(at, slot) }
-      @guests.tell(edit tx, guest, "You eat the {@line.eat(at).name()}. Nobody saw.")
+      if from is some(slot) { line.lift(at, slot) }
+      @guests.tell(edit tx, guest, "You eat the {line.eat(at).name()}. Nobody saw.")
     }
-    :drop => @guests.tell(edit tx, guest, "The {@line.drop(at).name()} rolls under the belt.")
+    :drop => @guests.tell(edit tx, guest, "The {line.drop(at).name()} rolls under the belt.")
   }
 
+  @line = line
   @board = Board(@line)
   @guests.tell(edit tx, guest, station_view.bench(@line, @board, at))
   @send_new_alerts(edit tx)
 }
 
 // Taking someone else's only hope is allowed, but everyone hears of it.
-fn Game.pick_up(edit self, edit tx: Tx, at: Size, tray: Int) {
-  position = @line.pick_up(at, tray)
+fn Game.pick_up(edit self, edit tx: Tx, edit line: Line, at: Size, tray: Int) {
+  position = line.pick_up(at, tray)
   victims = @board.hoping_for(position).filter(other => other != at)
   if victims.is_empty() { return }
-  owners = victims.map(victim => "{@line.name_at(victim)}'s").join(" and ")
-  label = view.tray_label(@line, position)
-  @guests.announce(edit tx, "* {@line.name_at(at)} takes {label}, which was {owners} only hope!")
+  owners = victims.map(victim => "{line.name_at(victim)}'s").join(" and ")
+  label = view.tray_label(line, position)
+  @guests.announce(edit tx, "* {line.name_at(at)} takes {label}, which was {owners} only hope!")
 }
 
 fn Game.ship(edit self, edit tx: Tx, guest: GuestId) {
