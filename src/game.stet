@@ -7,7 +7,7 @@ import ./board_view
 import ./command { Command, Move }
 import ./guests { Guests }
 import ./kitchen { Kitchen }
-import ./line { GuestId, Line, Packer, Refusal, StationCount }
+import ./line { GuestId, Line, Packer, Refusal, Station, StationCount, reach }
 import ./station_view { Alert }
 import ./view
 import ./wording
@@ -75,12 +75,37 @@ pub fn Game.connect(edit self, edit tx: Tx) -> GuestId {
   guest
 }
 
+spec fn is_worked_by(station: Station, guest: GuestId) -> Bool {
+  station.packer is some(packer) and packer.guest == guest
+}
+
+// Whether a guest left alone all but their own hand, box and stretch, and put nobody else out.
+spec fn keeps_to_own(before: Line, after: Line, guest: GuestId) -> Bool {
+  after.stations.size == before.stations.size
+    and after.belt.size == before.belt.size
+    and (every at, station in before.stations {
+      is_worked_by(station, guest)
+        or (after.stations[at].hand == station.hand
+          and after.stations[at].carton == station.carton
+          and (station.packer is none or after.stations[at].packer == station.packer))
+    })
+    and every position, tray in before.belt {
+      after.belt[position] == tray
+        or (before.stations.get(position / reach - 1) is some(station)
+          and is_worked_by(station, guest))
+    }
+}
+
 pub fn Game.disconnect(edit self, edit tx: Tx, guest: GuestId) {
+  claim keeps_to_own(old @line, @line, guest)
+
   if @line.station_of(guest) is some(at) { @leave(edit tx, at) }
   @guests.remove(guest)
 }
 
 pub fn Game.run(edit self, edit tx: Tx, guest: GuestId, request: Command) {
+  claim keeps_to_own(old @line, @line, guest)
+
   match request {
     :join(name, wanted) => @join(edit tx, Packer { guest, name }, wanted)
     :leave => @leave(edit tx, @station_of(guest))
