@@ -56,9 +56,24 @@ spec fn is_true(row: Row, line: Line) -> Bool {
     and every position: Size { row.hopes.has(position) == hopes_for(line, row.at, position) }
 }
 
+// The trays, with all emptied but those that are suggested to this station.
+spec fn share_of(board: Board, at: Size, trays: [Chocolate?]) -> [Chocolate?] {
+  range_list(0, trays.size).map(position => {
+    if board.suggested_to.get(position) == some(some(at)) { trays[position] } else { none }
+  })
+}
+
+// Whether a packer who's told that the suggestion is enough can finish with nothing else.
+spec fn keeps_its_promise(board: Board, row: Row, line: Line) -> Bool {
+  if row.outlook is :can_finish and has_packer(line, row.at) {
+    can_finish(line.stations[row.at], share_of(board, row.at, coming_to(line, row.at)))
+  }
+}
+
 pub fn Board.new(line: Line) -> Board {
   claim result.suggested_to.size == line.belt.size
   claim every row in result.rows { is_true(row, line) }
+  claim every row in result.rows { keeps_its_promise(result, row, line) }
   claim every at: Size {
     result.rows.count(row => row.at == at) == Int(has_packer(line, at))
   }
@@ -83,14 +98,20 @@ pub fn Board.new(line: Line) -> Board {
   // Whole boxes come next, and those who can't finish share what's left.
   for edit row in rows {
     invariant keeps_suggestions(set_aside, board)
+    invariant every each_row in rows { keeps_its_promise(board, each_row, line) }
 
+    spec before = board
     board.plan_whole_box(line, edit row)
+    proof promises_last(before, board, line)
   }
 
   for edit row in rows {
     invariant keeps_suggestions(set_aside, board)
+    invariant every each_row in rows { keeps_its_promise(board, each_row, line) }
 
+    spec before = board
     if row.outlook is not :can_finish { board.plan_a_start(line, edit row) }
+    proof promises_last(before, board, line)
   }
 
   board.rows = rows
@@ -174,7 +195,7 @@ fn offers_to(line: Line, at: Size) -> List<Offer> {
 // fills the order, so it's enough to try doing without each piece of one.
 fn assess(line: Line, at: Size) -> Row {
   proved require has_packer(line, at)
-  claim result.at == at and is_true(result, line)
+  claim result.at == at and is_true(result, line) and result.outlook is not :can_finish
 
   order = line.stations[at].carton.order
   offers = offers_to(line, at)
@@ -239,7 +260,9 @@ fn Board.open_offers(self, line: Line, at: Size) -> List<Offer> {
 fn Board.taker(self, offer: Offer) -> Size? { @suggested_to[try offer.position] }
 
 fn Board.plan_whole_box(edit self, line: Line, edit row: Row) {
-  proved require is_true(row, line)
+  proved require is_true(row, line), keeps_its_promise(self, row, line)
+  proved require @suggested_to.size == line.belt.size
+  claim keeps_its_promise(self, row, line)
   claim is_true(row, line) and row.at == old row.at
   claim keeps_suggestions(old self, self)
 
@@ -247,6 +270,14 @@ fn Board.plan_whole_box(edit self, line: Line, edit row: Row) {
   plan = assortment.find(line.stations[row.at].carton.order, offers) else return
   proof some_offers_are_enough(offers, line.stations[row.at], coming_to(line, row.at))
   @suggest(row.at, positions_of(plan))
+  proof a_plan_is_enough(
+    self,
+    row.at,
+    plan,
+    offers_to(line, row.at),
+    line.stations[row.at],
+    coming_to(line, row.at),
+  )
   row.spares = spares(offers, plan)
   row.outlook = :can_finish
 }

@@ -132,3 +132,102 @@ proof fn hopes_go_to_the_hopeful(line: Line, rows: [Row], board: Board) {
     count_range(rows, row => row.at == at)
   }
 }
+
+proof fn promises_last(before: Board, after: Board, line: Line) {
+  require keeps_suggestions(before, after)
+  claim every row: Row {
+    if keeps_its_promise(before, row, line) { keeps_its_promise(after, row, line) }
+  } by {
+    if has_packer(line, row.at) {
+      trays = coming_to(line, row.at)
+      more_trays_never_hurt(
+        line.stations[row.at],
+        share_of(before, row.at, trays),
+        share_of(after, row.at, trays),
+      )
+    }
+  }
+}
+
+proof fn more_trays_never_hurt(station: Station, fewer: [Chocolate?], more: [Chocolate?]) {
+  require fewer.size == more.size,
+    every position, tray in fewer { tray is none or more[position] == tray }
+  claim if can_finish(station, fewer) { can_finish(station, more) }
+
+  own = station.carton.slots + [station.hand]
+  less = (own + fewer).filter_map(place => place)
+  all = (own + more).filter_map(place => place)
+  prove every kind: Chocolate { less.count_of(kind) <= all.count_of(kind) } by {
+    count_places(own + fewer, kind)
+    count_places(own + more, kind)
+    prove fewer.count_of(some(kind)) <= more.count_of(some(kind))
+  }
+
+  more_never_hurts(station.carton.order, less, all)
+}
+
+spec fn is_shared_out(board: Board, at: Size, offer: Offer) -> Bool {
+  if offer.position is some(position) { board.suggested_to.get(position) == some(some(at)) }
+}
+
+proof fn a_plan_is_enough(
+  board: Board,
+  at: Size,
+  plan: [Offer],
+  offers: [Offer],
+  station: Station,
+  trays: [Chocolate?],
+) {
+  require lists(offers, station, trays), is_drawn_from(plan, offers)
+  require arrangement.is_assortment(station.carton.order, pieces_of(plan))
+  require every offer in plan { is_shared_out(board, at, offer) }
+  claim can_finish(station, share_of(board, at, trays))
+
+  share = offers.filter(offer => is_shared_out(board, at, offer))
+  prove is_drawn_from(plan, share)
+  assortment.an_assortment_fills_it(station.carton.order, plan, share)
+  prove every kind: Chocolate {
+    supply(share, kind)
+      <= (station.carton.slots + [station.hand] + share_of(board, at, trays)).count_of(some(kind))
+  } by {
+    count_share(board, at, offers, station, trays, kind, trays.size)
+    prove supply(share, kind) <= offers.count(
+      offer => offer.piece == kind and not is_withheld(board, at, offer, trays.size)
+    )
+  }
+
+  some_offers_are_enough(share, station, share_of(board, at, trays))
+}
+
+spec fn is_withheld(board: Board, at: Size, offer: Offer, end: Int) -> Bool {
+  offer.position is some(position) and position < end and not is_shared_out(board, at, offer)
+}
+
+proof fn count_share(
+  board: Board,
+  at: Size,
+  offers: [Offer],
+  station: Station,
+  trays: [Chocolate?],
+  kind: Chocolate,
+  end: Size,
+) {
+  require lists(offers, station, trays), end <= trays.size
+  claim offers.count(offer => offer.piece == kind and not is_withheld(board, at, offer, end))
+    == supply(offers, kind)
+      - trays[..end].count_of(some(kind))
+      + share_of(board, at, trays)[..end].count_of(some(kind))
+  decreases end
+
+  if end > 0 {
+    last: Size = end - 1
+    count_share(board, at, offers, station, trays, kind, last)
+    prove offers.count(offer => offer.piece == kind and not is_withheld(board, at, offer, end))
+      == offers.count(offer => offer.piece == kind and not is_withheld(board, at, offer, last))
+        - if board.suggested_to.get(last) == some(some(at)) {
+          0
+        } else {
+          offers.count(offer => offer.piece == kind and offer.position == some(last))
+        }
+  }
+}
