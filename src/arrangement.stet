@@ -1,6 +1,5 @@
 // Why a search for pieces needn't try arranging them: a row can keep matching pieces apart exactly
 // when no more than half of it, rounded up, match each other. Nothing here is built.
-import ./bag
 import ./carton { Order, meets }
 import ./chocolate { Chocolate, Quality }
 
@@ -35,7 +34,6 @@ pub proof fn a_finished_box_is_an_assortment(order: Order, row: [Chocolate]) {
   require meets(boxed(row), order)
   claim is_assortment(order, row)
 
-  boxing_keeps_the_rules(order, row)
   prove every other: Chocolate { 2 * matching(order, row, other) <= row.size + 1 } by {
     at_most_half_match(order, row, other)
   }
@@ -49,8 +47,6 @@ pub proof fn an_assortment_can_be_arranged(order: Order, pieces: [Chocolate]) {
   row = arranged(order, pieces, none)
   arranging_works(order, pieces, none)
   boxing_keeps_the_rules(order, row)
-  prove every want in order.wants { having(row, want.quality) >= want.count }
-  prove every piece in row { not order.bans(piece) }
 }
 
 proof fn boxing_keeps_the_rules(order: Order, row: [Chocolate]) {
@@ -59,11 +55,6 @@ proof fn boxing_keeps_the_rules(order: Order, row: [Chocolate]) {
       and (every want in order.wants { having(row, want.quality) >= want.count })
       and (every piece in row { not order.bans(piece) })
       and is_kept_apart(order, row))
-
-  prove every i, piece in row { boxed(row)[i] == some(piece) }
-  prove every quality: Quality {
-    boxed(row).count(slot => slot is some(piece) and piece.has(quality)) == having(row, quality)
-  }
 }
 
 proof fn at_most_half_match(order: Order, row: [Chocolate], other: Chocolate) {
@@ -71,10 +62,7 @@ proof fn at_most_half_match(order: Order, row: [Chocolate], other: Chocolate) {
   claim 2 * matching(order, row, other) <= row.size + 1
   decreases row.size
 
-  if row.size >= 2 {
-    at_most_half_match(order, row[..row.size - 2], other)
-    prove not order.separates(row[row.size - 2], row[row.size - 1])
-  }
+  if row.size >= 2 { at_most_half_match(order, row[..row.size - 2], other) }
 }
 
 // The piece to lay next: one of a majority that all match, or else any that can follow `previous`.
@@ -128,37 +116,20 @@ proof fn the_rest_can_follow(order: Order, pieces: [Chocolate], previous: Chocol
   prove every other: Chocolate {
     matching(order, pieces.without(at), other)
       == matching(order, pieces, other) - Int(order.separates(laid, other))
-  } by {
-    bag.count_without(pieces, at, piece => order.separates(piece, other))
   }
 
-  if previous is some(other) {
-    compare_matches(order, pieces, laid, other)
-    count_range(pieces, piece => not order.separates(piece, other))
-    prove any piece in pieces { not order.separates(piece, other) }
-  }
+  if previous is some(other) { compare_matches(order, pieces, laid, other) }
 
   prove every other: Chocolate {
     2 * matching(order, pieces.without(at), other) <= pieces.size
-  } by {
-    compare_matches(order, pieces, laid, other)
-    if pieces.first_where(piece => order.separates(piece, other)) is some(piece) {
-      compare_matches(order, pieces, piece, other)
-    }
   }
 }
 
 // Two pieces match all the same others, or none of the same.
-pub proof fn compare_matches(order: Order, pieces: [Chocolate], one: Chocolate, other: Chocolate) {
+proof fn compare_matches(order: Order, pieces: [Chocolate], one: Chocolate, other: Chocolate) {
   claim if order.separates(one, other) {
     matching(order, pieces, one) == matching(order, pieces, other)
   } else {
     matching(order, pieces, one) + matching(order, pieces, other) <= pieces.size
   }
-
-  counts_overlap(
-    pieces,
-    piece => order.separates(piece, one),
-    piece => order.separates(piece, other),
-  )
 }

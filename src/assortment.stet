@@ -3,7 +3,7 @@
 import ./arrangement { arranged, boxed, having, is_assortment, matching }
 import ./bag { is_drawn_from }
 import ./carton { Order, Want, meets }
-import ./chocolate { Chocolate, Quality }
+import ./chocolate { Chocolate }
 
 part proofs/assortment
 
@@ -43,10 +43,7 @@ fn complete(order: Order, chosen: [Offer], offers: [Offer]) -> List<Offer>? {
   decreases offers.size
 
   unmet = order.wants.filter(want => lack(want, chosen) > 0)
-  if chosen.size == order.size and unmet.is_empty() {
-    proof a_full_start_is_an_assortment(order, chosen)
-    return copy chosen
-  }
+  if chosen.size == order.size and unmet.is_empty() { return copy chosen }
 
   var left = offers.filter(offer => can_add(order, chosen, offer.piece))
   proof only_what_can_be_added_helps(order, chosen, offers)

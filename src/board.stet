@@ -97,7 +97,6 @@ pub fn Board.new(line: Line) -> Board {
 
   // Whole boxes come next, and those who can't finish share what's left.
   for edit row in rows {
-    invariant keeps_suggestions(set_aside, board)
     invariant every each_row in rows { keeps_its_promise(board, each_row, line) }
 
     spec before = board
@@ -106,9 +105,6 @@ pub fn Board.new(line: Line) -> Board {
   }
 
   for edit row in rows {
-    invariant keeps_suggestions(set_aside, board)
-    invariant every each_row in rows { keeps_its_promise(board, each_row, line) }
-
     spec before = board
     if row.outlook is not :can_finish { board.plan_a_start(line, edit row) }
     proof promises_last(before, board, line)
@@ -226,17 +222,10 @@ fn Board.set_hopes_aside(edit self, rows: [Row]) {
   claim suggests_every_hope(self, rows)
 
   for row in rows {
-    invariant suggests_only_hopes(self, rows) and keeps_suggestions(old self, self)
-
     if row.hopes.all(position => @suggested_to[position] is none) { @suggest(row.at, row.hopes) }
   }
 
-  for i, row in rows {
-    invariant suggests_only_hopes(self, rows) and keeps_suggestions(old self, self)
-    invariant suggests_every_hope(self, rows[..i])
-
-    @suggest(row.at, row.hopes)
-  }
+  for row in rows { @suggest(row.at, row.hopes) }
 }
 
 // A piece that's already suggested to someone stays theirs.

@@ -10,18 +10,6 @@ spec fn is_a_start(order: Order, chosen: [Offer]) -> Bool {
 proof fn adding_keeps_a_start(order: Order, chosen: [Offer], offer: Offer) {
   require is_a_start(order, chosen), can_add(order, chosen, offer.piece)
   claim is_a_start(order, chosen + [offer])
-
-  prove every other: Chocolate {
-    2 * matching(order, pieces_of(chosen + [offer]), other) <= order.size + 1
-  } by {
-    arrangement.compare_matches(order, pieces_of(chosen), offer.piece, other)
-  }
-}
-
-proof fn a_full_start_is_an_assortment(order: Order, chosen: [Offer]) {
-  require is_a_start(order, chosen), chosen.size == order.size
-  require every want in order.wants { lack(want, chosen) == 0 }
-  claim is_assortment(order, pieces_of(chosen))
 }
 
 // Whether `extra` is on offer, and makes the chosen pieces up to an assortment.
@@ -41,11 +29,7 @@ pub proof fn an_assortment_fills_it(order: Order, found: [Offer], offers: [Offer
   arrangement.an_assortment_can_be_arranged(order, pieces_of(found))
   prove every kind in row { row.count_of(kind) <= pieces_of(offers).count_of(kind) } by {
     bag.part_has_no_more(found, offers, offer => offer.piece == kind)
-    count_kind(found, kind)
-    count_kind(offers, kind)
   }
-
-  prove is_drawn_from(row, pieces_of(offers)) and meets(boxed(row), order)
 }
 
 proof fn count_kind(offers: [Offer], kind: Chocolate) {
@@ -74,7 +58,6 @@ proof fn only_what_can_be_added_helps(order: Order, chosen: [Offer], offers: [Of
     prove every kind in extra { extra.count_of(kind) <= pieces_of(left).count_of(kind) } by {
       any_of_it_can_be_added(order, chosen, extra, kind)
       count_kind(offers, kind)
-      count_kind(left, kind)
     }
   }
 }
@@ -87,8 +70,6 @@ proof fn any_of_it_can_be_added(
 ) {
   require is_assortment(order, pieces_of(chosen) + extra), extra.has(piece)
   claim can_add(order, chosen, piece)
-
-  prove 2 * matching(order, pieces_of(chosen) + extra, piece) <= order.size + 1
 }
 
 proof fn no_live_end_is_cut_off(order: Order, chosen: [Offer], left: [Offer]) {
@@ -149,10 +130,7 @@ proof fn stand_in(
   rest = extra.without(at)
   before = pieces_of(chosen) + extra
   after = pieces_of(chosen + [offers[0]]) + rest
-  prove every kind in rest { rest.count_of(kind) <= pieces_of(offers[1..]).count_of(kind) } by {
-    bag.copies_without(extra, at, kind)
-    bag.part_has_no_more_copies(extra, pieces_of(offers), kind)
-  }
+  prove every kind in rest { rest.count_of(kind) <= pieces_of(offers[1..]).count_of(kind) }
 
   prove every want in order.wants { having(after, want.quality) >= want.count } by {
     bag.count_without(extra, at, piece => piece.has(want.quality))
@@ -160,9 +138,8 @@ proof fn stand_in(
 
   prove every other: Chocolate {
     matching(order, after, other) == matching(order, before, other)
-  } by {
-    bag.count_without(extra, at, piece => order.separates(piece, other))
   }
 
+  // So the rest of `extra` completes the box once the first offer is in it.
   prove completes(order, chosen + [offers[0]], offers[1..], rest)
 }

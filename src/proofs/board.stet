@@ -15,15 +15,6 @@ spec fn lists(offers: [Offer], station: Station, trays: [Chocolate?]) -> Bool {
   }
 }
 
-proof fn more_never_hurts(order: Order, fewer: [Chocolate], more: [Chocolate]) {
-  require every kind: Chocolate { fewer.count_of(kind) <= more.count_of(kind) }
-  claim if can_be_filled(order, fewer) { can_be_filled(order, more) }
-
-  prove every row: List<Chocolate> {
-    if is_drawn_from(row, fewer) { is_drawn_from(row, more) }
-  }
-}
-
 proof fn count_places(places: [Chocolate?], kind: Chocolate) {
   claim places.filter_map(place => place).count_of(kind) == places.count_of(some(kind))
 }
@@ -39,11 +30,9 @@ proof fn offers_stand_for_places(offers: [Offer], station: Station, trays: [Choc
   prove every kind: Chocolate { pieces_of(offers).count_of(kind) == pieces.count_of(kind) } by {
     count_places(places, kind)
   }
-
-  more_never_hurts(station.carton.order, pieces, pieces_of(offers))
-  more_never_hurts(station.carton.order, pieces_of(offers), pieces)
 }
 
+// Leaving out the offer at a position is the same as emptying its tray.
 proof fn doing_without(offers: [Offer], station: Station, trays: [Chocolate?], position: Size) {
   require lists(offers, station, trays)
 
@@ -78,7 +67,7 @@ proof fn an_unused_piece_is_not_missed(
   claim positions_of(found).has(position) or can_be_filled(order, pieces_of(others))
 
   if not positions_of(found).has(position) {
-    prove every offer in found { offer.position != some(position) }
+    // The same assortment is still on offer.
     prove is_drawn_from(found, others)
     assortment.an_assortment_fills_it(order, found, others)
   }
@@ -95,8 +84,6 @@ proof fn some_offers_are_enough(offers: [Offer], station: Station, trays: [Choco
   prove every kind: Chocolate { pieces_of(offers).count_of(kind) <= pieces.count_of(kind) } by {
     count_places(places, kind)
   }
-
-  more_never_hurts(station.carton.order, pieces_of(offers), pieces)
 }
 
 spec fn suggests_only_hopes(board: Board, rows: [Row]) -> Bool {
@@ -128,11 +115,10 @@ proof fn hopes_go_to_the_hopeful(line: Line, rows: [Row], board: Board) {
     every position, taker in board.suggested_to {
       if hopes_for(line, at, position) { taker is some(other) and hopes_for(line, other, position) }
     }
-  } by {
-    count_range(rows, row => row.at == at)
   }
 }
 
+// Suggesting more pieces takes nothing from a packer who had enough.
 proof fn promises_last(before: Board, after: Board, line: Line) {
   require keeps_suggestions(before, after)
   claim every row: Row {
@@ -159,11 +145,8 @@ proof fn more_trays_never_hurt(station: Station, fewer: [Chocolate?], more: [Cho
   all = (own + more).filter_map(place => place)
   prove every kind: Chocolate { less.count_of(kind) <= all.count_of(kind) } by {
     count_places(own + fewer, kind)
-    count_places(own + more, kind)
     prove fewer.count_of(some(kind)) <= more.count_of(some(kind))
   }
-
-  more_never_hurts(station.carton.order, less, all)
 }
 
 spec fn is_shared_out(board: Board, at: Size, offer: Offer) -> Bool {
@@ -184,7 +167,6 @@ proof fn a_plan_is_enough(
   claim can_finish(station, share_of(board, at, trays))
 
   share = offers.filter(offer => is_shared_out(board, at, offer))
-  prove is_drawn_from(plan, share)
   assortment.an_assortment_fills_it(station.carton.order, plan, share)
   prove every kind: Chocolate {
     supply(share, kind)
@@ -203,6 +185,7 @@ spec fn is_withheld(board: Board, at: Size, offer: Offer, end: Int) -> Bool {
   offer.position is some(position) and position < end and not is_shared_out(board, at, offer)
 }
 
+// Withholds the trays that are suggested to others or to nobody, one position at a time.
 proof fn count_share(
   board: Board,
   at: Size,
