@@ -25,3 +25,17 @@ test "speech keeps its case and accents, but can't hold control characters" {
   expect parse("say a\rb") == :say("a b")
   expect parse("say {Char(u8(each(0, 8, 27, 127, 155)))}[2J") fails :unprintable
 }
+
+test "every move counts its slots from 1" {
+  (text, move) = each(
+    ("put", Move.put(none)),
+    ("put 2", Move.put(1)),
+    ("pack 7", Move.pack(7, none)),
+    ("p 7 2", Move.pack(7, 1)),
+    ("lift 2", Move.lift(1)),
+    ("swap 1 3", Move.swap_slots(0, 2)),
+    ("eat", Move.eat(none)),
+    ("eat 2", Move.eat(1)),
+  )
+  expect parse(text) == :move(move)
+}
