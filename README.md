@@ -46,20 +46,35 @@ way, but not without that piece. You can still take it, but everyone will hear t
 
 ## What's proved and what's tested
 
-Proved:
+Proved, for every line and order:
 - A box ships exactly when it's full and its contents and arrangement meet its order. Reading a
   piece's coat, filling and shape, and putting an order into words, are only tested.
 - Everything that leaves the kitchen is on the belt, held, boxed, eaten or on the floor. That holds
   for each kind of chocolate, and for the totals that the board is given.
-- The board never suggests one tray to two stations. Printing its suggestions is only tested.
-- A move changes no other station, and no tray out of its station's reach. Finding the station of
-  the player who typed it is only tested.
+- When the board calls a piece your only hope it really is, and it misses none. It finds that you
+  can't finish from what's on its way exactly when that's so. Both are judged by whether any row of
+  the pieces could ship, and not by the board's own search.
+- An only hope is always suggested to a packer whose only hope it is. When the board finds that a
+  suggestion is enough to finish, some row of those pieces and the ones you have could ship.
+- The board is never out of date: it's always the one that the line would give now.
+- No two trays show the same number, and the board never suggests one number to two stations. A tray
+  keeps its number as it moves, and an empty hand can take any piece in reach by that number.
+- No command or hang-up changes anyone else's hand or box, or a tray outside the player's reach, or
+  puts anyone else out of their station. Telling whose connection it came from is only tested.
 - Shipping shortens the time between steps, up to the top speed. That the belt keeps that time is
   only tested.
 
+The proofs about the board stop at what it works out, and suppose that working it out doesn't panic.
+
 Only tested:
-- The board's only hopes, and who it says can finish, agree with trying every row of pieces, on
-  lines small enough for that. Its suggestions can be followed, and it's never out of date.
-- Every order can be filled.
-- Joining, leaving, alerts, talk, players who act at once, floods, slow readers and shutdown.
-  test/play.py plays the built server with 19 packers and 200 onlookers.
+- What players are told of the board: its words, the "for you" on a tray, and each alert being sent
+  once, to the right packer, after a step, a join, a move, a shipment or a departure.
+- Which packers are promised a whole box, and with which pieces; what's suggested to the others; and
+  which pieces anyone is told to give up.
+- Every order can be filled, and nothing that players do causes a panic.
+- Reading commands, joining, leaving, talk, players who act at once, floods, slow readers and
+  shutdown. test/play.py plays the built server with 19 packers and 200 onlookers.
+
+The tests also compare the board with a slow model, at all 19 stations and for every size of box.
+
+Checked at run time: a move names a station that the line has, and the line has 1 to 19 of them.
