@@ -207,3 +207,10 @@ test "through a long game, packers hear of each arrival and each new only hope, 
 
   expect alert_count >= 20 and game.line.boxes_shipped >= 5
 }
+
+test "a piece that's suggested to a packer named `you` isn't offered to the other hopeful too" {
+  var game = game_with("dark mint star")
+  _ = game.enter(ann, "leave")
+  expect game.enter(ann, "join you").contains("(suggested to you)")
+  expect not game.enter(bob, "board").contains("suggested to you")
+}
