@@ -63,14 +63,15 @@ pub fn hope_note(line: Line, board: Board, position: Size, viewer: Size?) -> Tex
   if hopefuls.size == 1 { return note }
 
   taker = board.suggested_to[position] else panic("an only hope is always suggested to someone")
-  "{note} (suggested to {recipient(line, taker, viewer)})"
+  "{note} (suggested to {recipient(taker, viewer)})"
 }
 
-fn recipient(line: Line, taker: Size, viewer: Size?) -> Text {
+// A name here could pass for one of the board's own words, such as "you" or "both".
+fn recipient(taker: Size, viewer: Size?) -> Text {
   // Nobody reads that a piece is suggested to them unless it is.
   claim (result == "you") == (viewer == some(taker))
 
-  if some(taker) == viewer { "you" } else { line.name_at(taker) }
+  if some(taker) == viewer { "you" } else { "station {taker + 1}" }
 }
 
 fn whereabouts(line: Line, position: Size) -> Text {

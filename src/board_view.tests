@@ -25,7 +25,7 @@ test "the board shows lacks, suggestions, only hopes and where everything is" {
        1 slot to fill; lacks 1 white
        Suggested: pack #10 (enough to finish)
     ! #10 white mint star, just out of the kitchen, is cy's only hope.
-    ! #01 dark mint heart, in ann's reach, is ann's and bob's only hope (suggested to ann).
+    ! #01 dark mint heart, in ann's reach, is ann's and bob's only hope (suggested to station 1).
     Free stations: none
     10 made = 6 on the belt + 1 held + 1 boxed + 2 eaten + 0 on the floor
     """

@@ -142,7 +142,7 @@ fn Game.due_alerts(self, guest: GuestId) -> List<Text> {
     if hopefuls.is_empty() { continue }
     owners = hopefuls.map(other => if other == at { "your" } else { "{@line.name_at(other)}'s" })
     taker = @board.suggested_to[position] else panic("an only hope is suggested to nobody")
-    name = if taker == at { "you" } else { @line.name_at(taker) }
+    name = if taker == at { "you" } else { "station {taker + 1}" }
     note = if hopefuls.size > 1 { " (suggested to {name})" } else { "" }
     due.push(
       "! {view.tray(@line, position)}, in your reach, is {owners.join(" and ")} only hope{note}."
