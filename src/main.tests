@@ -1,7 +1,7 @@
 // These tests run the real main on a simulated network and clock.
 import random
 import tasks
-import server/scenarios { checkpoint, close, send_sigterm, wait, write_bytes }
+import server/scenarios { checkpoint, close, send_sigterm, wait, write_bytes, write_bytes_until }
 
 fn with_server(scenario: fn()) {
   scenarios.run(
@@ -139,6 +139,28 @@ test "a flood is slowed, and holds nobody else up" with scenarios {
     expect early.contains("STATION 2: bob") and early.count("<ann> hi") < 150
     wait(10s)
     expect early.count("<ann> hi") + receive("bob").count("<ann> hi") == 300
+  })
+}
+
+const long_speech = "say {"x".repeat(500)}\n"
+
+// Sends these lines, and reads all that arrives for this long.
+fn send_and_listen(connection: Str, lines: Str, span: Duration) -> Text {
+  write_bytes_until(connection, lines, span, _ => false).bytes().utf8_lossy()
+}
+
+test "a packer who is being slowed isn't put out by the others' talk" with scenarios {
+  with_server(() => {
+    for i in 0..3 { _ = send("p{i}", "join p{i}") }
+    wait(5s)
+    heard = tasks.map_index(3, i => {
+      if i == 0 { return send_and_listen("p0", "look\n".repeat(140), 3s) }
+      wait(1s)
+      send_and_listen("p{i}", long_speech.repeat(90), 2s)
+    })
+
+    expect heard[0].count("> xxx") == 180
+    expect send("p1", "board").contains("Free stations: none\n")
   })
 }
 
