@@ -149,12 +149,14 @@ fn send_and_listen(connection: Str, lines: Str, span: Duration) -> Text {
   write_bytes_until(connection, lines, span, _ => false).bytes().utf8_lossy()
 }
 
-test "a packer who is being slowed isn't put out by the others' talk" with scenarios {
+test "whatever a packer is typing, they hear all of the others' talk, and stay" with scenarios {
+  // 140 whole lines are enough to be slowed.
+  typing = each("", "x", "look\n", "swap 1 2\n", "ship\n", "typo\n").repeat(each(1, 140))
   with_server(() => {
     for i in 0..3 { _ = send("p{i}", "join p{i}") }
     wait(5s)
     heard = tasks.map_index(3, i => {
-      if i == 0 { return send_and_listen("p0", "look\n".repeat(140), 3s) }
+      if i == 0 { return send_and_listen("p0", typing, 3s) }
       wait(1s)
       send_and_listen("p{i}", long_speech.repeat(90), 2s)
     })
