@@ -33,24 +33,30 @@ fn disconnect(guest: GuestId) {
 pub fn handle_connection(edit connection: listener.Connection) {
   visit = Visit { guest: shared_state.change(Shared, (state, tx) => state.connect(edit tx)) }
   var allowance = Bucket.full(pace, Clock.monotonic())
-  loop {
-    outbox = shared_state.change(Shared, (state, _) => state.guests.take_outbox(visit.guest))
-    connection.send(outbox.text)
-    if outbox.is_last { return }
-
-    connection.mark_idle()
-    input = connection.read_line_or(
-      max_line_size,
-      guests.doorbell(visit.guest),
-      () => shared_state.read(Shared, state => state.guests.has_output(visit.guest)),
-    ) else continue
+  doorbell = guests.doorbell(visit.guest)
+  while send_outbox(edit connection, visit.guest) {
+    input =
+      connection.read_line_or(max_line_size, doorbell, () => has_output(visit.guest)) else continue
     while allowance.try_take(pace, Clock.monotonic()) is :wait(delay) {
       connection.flush()
-      if tasks.sleep(delay) is not :woke { return }
+      _ = doorbell.wait_until(delay, () => has_output(visit.guest))
+      if tasks.is_canceled() or not send_outbox(edit connection, visit.guest) { return }
     }
 
     obey(visit.guest, input)
   }
+}
+
+// Returns false if that was the last that the guest will be sent.
+fn send_outbox(edit connection: listener.Connection, guest: GuestId) -> Bool {
+  outbox = shared_state.change(Shared, (state, _) => state.guests.take_outbox(guest))
+  connection.send(outbox.text)
+  connection.mark_idle()
+  not outbox.is_last
+}
+
+fn has_output(guest: GuestId) -> Bool {
+  shared_state.read(Shared, state => state.guests.has_output(guest))
 }
 
 fn obey(guest: GuestId, input: [u8]) {
