@@ -142,6 +142,20 @@ test "a flood is slowed, and holds nobody else up" with scenarios {
   })
 }
 
+test "a flood is no faster for hanging up and calling again" with scenarios {
+  with_server(() => {
+    _ = receive("bob")
+    since = checkpoint()
+    for call in 0..10 {
+      lines = "join ann\n{"say hi\n".repeat(90)}quit\n"
+      expect write_bytes_until("call {call}", lines, 10s, reply => reply.is_closed()).is_closed()
+    }
+
+    expect receive("bob").count("<ann> hi") == 900
+    expect 900 <= 100 + 20 * (checkpoint().at - since.at) / 1000
+  })
+}
+
 const long_speech = "say {"x".repeat(500)}\n"
 
 // Sends these lines, and reads all that arrives for this long.
