@@ -142,17 +142,20 @@ test "a flood is slowed, and holds nobody else up" with scenarios {
   })
 }
 
-test "a flood is no faster for hanging up and calling again" with scenarios {
+test "a flood is no faster however it's split among connections, one after another" with scenarios {
+  noise = each("say hi\nsay hi\n", "leave\njoin ann\n")
+  calls = each(1, 3, 30, 150)
   with_server(() => {
     _ = receive("bob")
     since = checkpoint()
-    for call in 0..10 {
-      lines = "join ann\n{"say hi\n".repeat(90)}quit\n"
-      expect write_bytes_until("call {call}", lines, 10s, reply => reply.is_closed()).is_closed()
+    for call in 0..calls {
+      lines = "join ann\n{noise.repeat(150 / calls - 1)}quit\n"
+      expect write_bytes_until("call {call}", lines, 20s, reply => reply.is_closed()).is_closed()
     }
 
-    expect receive("bob").count("<ann> hi") == 900
-    expect 900 <= 100 + 20 * (checkpoint().at - since.at) / 1000
+    ms = checkpoint().at - since.at
+    heard = receive("bob").lines().size
+    expect heard == 300 and heard <= 100 + 20 * ms / 1000
   })
 }
 
