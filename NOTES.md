@@ -32,4 +32,4 @@
 - A packer who can't finish from what's on its way has no only hope.
 - Someone with no station can read the board, and hears the news and the talk, but can't speak.
 - A connection ends after 15 minutes of silence, a line of over 512 bytes, or falling 64 KB behind.
-- After a burst of 100 lines, a connection is slowed to 20 a second. Up to 1,000 can be open.
+- A connection gets 20 lines a second, and can save up a burst of 100. Up to 1,000 can be open.

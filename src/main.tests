@@ -134,6 +134,8 @@ test "quiet turns arrivals off and on again" with scenarios {
 test "a flood is slowed, and holds nobody else up" with scenarios {
   with_server(() => {
     _ = receive("bob")
+    _ = receive("ann")
+    wait(5s)  // Ann saves up a whole burst.
     _ = write_bytes("ann", "join ann\n" + "say hi\n".repeat(300), 100ms)
     early = send("bob", "join bob")
     expect early.contains("STATION 2: bob") and early.count("<ann> hi") < 150

@@ -32,7 +32,7 @@ fn disconnect(guest: GuestId) {
 
 pub fn handle_connection(edit connection: listener.Connection) {
   visit = Visit { guest: shared_state.change(Shared, (state, tx) => state.connect(edit tx)) }
-  var allowance = Bucket.full(pace, Clock.monotonic())
+  var allowance = empty_allowance()
   doorbell = guests.doorbell(visit.guest)
   while send_outbox(edit connection, visit.guest) {
     input =
@@ -45,6 +45,14 @@ pub fn handle_connection(edit connection: listener.Connection) {
 
     obey(visit.guest, input)
   }
+}
+
+// A burst has to be saved up, or hanging up and calling again would get around the pace.
+fn empty_allowance() -> Bucket {
+  now = Clock.monotonic()
+  var allowance = Bucket.full(pace, now)
+  _ = allowance.try_take_many(pace, now, pace.burst) catch _ { panic("it holds a whole burst") }
+  allowance
 }
 
 // Returns false if that was the last that the guest will be sent.
