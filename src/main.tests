@@ -185,6 +185,16 @@ test "whatever a packer is typing, they hear all of the others' talk, and stay" 
   })
 }
 
+test "a packer whose link stalls for a moment isn't put out by the others' talk" with scenarios {
+  with_server(() => {
+    for i in 0..3 { _ = send("p{i}", "join p{i}") }
+    wait(5s)
+    _ = tasks.map_index(2, i => send_and_listen("p{i}", long_speech.repeat(160), 4s))
+    _ = receive("p2")
+    expect send("p2", "look").contains("STATION 3: p2\n")
+  })
+}
+
 test "a packer who stops reading is dropped, and the others carry on" with scenarios {
   with_server(() => {
     _ = send("bob", "join bob")
