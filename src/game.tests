@@ -214,3 +214,15 @@ test "a piece that's suggested to a packer named `you` isn't offered to the othe
   expect game.enter(ann, "join you").contains("(suggested to you)")
   expect not game.enter(bob, "board").contains("suggested to you")
 }
+
+test "however much a neighbor does meanwhile, a packer is answered, and their backlog is bounded" {
+  var game = game_with("dark nut star")
+  noise: List<Text> = each(["say {"x".repeat(500)}"], ["leave", "join ann"], ["return", "take 97"])
+  _ = game.enter(ann, "take 1")
+  for _ in 0..2000 {
+    for input in noise { _ = game.enter(ann, input) }
+  }
+
+  heard = game.enter(bob, "look")
+  expect heard.contains("STATION 2: bob\n") and heard.size < 65 << 10
+}
