@@ -31,5 +31,8 @@
   from the kitchen down, and doesn't search for the share-out that would finish the most.
 - A packer who can't finish from what's on its way has no only hope.
 - Someone with no station can read the board, and hears the news and the talk, but can't speak.
-- A connection ends after 15 minutes of silence, a line of over 512 bytes, or falling 64 KB behind.
+- A connection ends after 15 minutes of silence, a line of over 512 bytes, or a minute in which
+  it can't be written to.
+- Someone who falls 64 KB behind misses talk, news, arrivals and alerts until they catch up, and is
+  told so. They keep their station, and miss no reply.
 - A connection gets 20 lines a second, and can save up a burst of 100. Up to 1,000 can be open.

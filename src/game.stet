@@ -63,7 +63,7 @@ fn Game.step(edit self, edit tx: Tx) {
   for at, station in @line.stations {
     packer = station.packer else continue
     if @guests.is_quiet(packer.guest) { continue }
-    @guests.tell(edit tx, packer.guest, station_view.arrival(@line, @board, at))
+    @guests.tell_news(edit tx, packer.guest, station_view.arrival(@line, @board, at))
   }
 
   @send_new_alerts(edit tx)
@@ -197,7 +197,7 @@ fn Game.ship(edit self, edit tx: Tx, guest: GuestId) {
 fn Game.send_new_alerts(edit self, edit tx: Tx) {
   alerts = station_view.alerts(@line, @board)
   for alert in alerts {
-    if not @alerts.has(alert) { @guests.tell(edit tx, alert.guest, alert.text) }
+    if not @alerts.has(alert) { @guests.tell_news(edit tx, alert.guest, alert.text) }
   }
 
   @alerts = alerts

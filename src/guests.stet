@@ -4,11 +4,14 @@ import shared_state { Table, Tx, Visitor }
 import tasks
 import ./line { GuestId }
 
-pub const max_outbox_size = 64 << 10  // A guest who falls further behind is disconnected.
+pub const max_outbox_size = 64 << 10  // A guest who falls further behind misses news.
 const output_added = tasks.Notify.new()
 
-// If `is_last` is set, the connection ends once the text is sent.
-pub data Outbox { text: Text = "", is_last: Bool = false }
+pub data Outbox {
+  text: Text = "",
+  is_full: Bool = false,  // No more news is added.
+  is_last: Bool = false,  // The connection ends once the text is sent.
+}
 
 pub type Guests { outboxes: Table<GuestId, Outbox>, quiet: Set<GuestId> = Set(), next_id: GuestId }
 
@@ -44,17 +47,23 @@ pub fn Guests.toggle_quiet(edit self, edit tx: Tx, guest: GuestId) {
   }
 }
 
+// For replies. These can't pile up, since a guest's outbox is sent before their next line is read.
 pub fn Guests.tell(edit self, edit tx: Tx, guest: GuestId, message: Str) {
-  if @outboxes.at(guest).is_last { return }
-  edit outbox = @outboxes.at_to_edit(guest)
-  outbox.is_last = outbox.text.size + message.size > max_outbox_size
-  outbox.text.add(if outbox.is_last { "You fell too far behind." } else { message })
-  outbox.text.add("\n")
+  @outboxes.at_to_edit(guest).text.add("{message}\n")
   tx.wake_all(doorbell(guest))
 }
 
+// For what a guest didn't ask for. Others decide how much there is, so too much is just left out.
+pub fn Guests.tell_news(edit self, edit tx: Tx, guest: GuestId, message: Str) {
+  outbox = @outboxes.at(guest)
+  if outbox.is_full or outbox.is_last { return }
+  if outbox.text.size + message.size <= max_outbox_size { return @tell(edit tx, guest, message) }
+  @tell(edit tx, guest, "You fell behind, and missed some news.")
+  @outboxes.at_to_edit(guest).is_full = true
+}
+
 pub fn Guests.announce(edit self, edit tx: Tx, message: Str) {
-  for guest in @outboxes.keys() { @tell(edit tx, guest, message) }
+  for guest in @outboxes.keys() { @tell_news(edit tx, guest, message) }
 }
 
 pub fn Guests.show_out(edit self, edit tx: Tx, guest: GuestId) {
