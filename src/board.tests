@@ -1,5 +1,5 @@
 import random
-import ./carton { Carton, Order }
+import ./carton { Carton, Order, Want }
 import ./kitchen { Kitchen }
 import ./line { reach, reach_start }
 import ./samples { can_fill, can_finish_box, line_with, staffed, wanting }
@@ -36,6 +36,24 @@ test "someone who has lost one only hope doesn't keep another from a packer who 
 test "a packer who has a choice is suggested the piece that will pass first" {
   board = board_for([wanting([:coat(:dark)])], "dark nut star, dark nut star")
   expect board.rows[0].hopes == [] and board.suggestions(0) == [1]
+}
+
+test "a packer is told to give up a piece that's no use, and not one that their box lacks" {
+  wants: List<Want> = [
+    Want { count: 2, quality: :coat(:white) },
+    Want { count: 1, quality: :filling(:toffee) },
+  ]
+  var line = line_with(
+    [wanting([:filling(:mint)]), Order { size: 3, wants }],
+    "{each("white", "dark")} mint star, white nut star, {"dark nut star, ".repeat(8)}"
+      + "milk mint square, milk toffee round",
+  )
+  for tray in [2, 1] {
+    _ = line.pick_up(1, tray)
+    line.put(1, none)
+  }
+
+  expect Board(line).rows[1].spares.map(spare => spare.name()) == ["milk mint square"]
 }
 
 // Three packers grab and eat at random, which leaves the belt sparse enough for the slow model.
