@@ -171,6 +171,61 @@ test "so can the suggestions on the longest line" {
   expect_sound_suggestions(long_line(each(0..40)))
 }
 
+// Four packers have filled their boxes and hands with whatever came.
+fn careless_line(seed: Int) -> Line {
+  var kitchen = Kitchen(seed)
+  var line = staffed(List.filled_by(4, _ => kitchen.make_order()))
+  for _ in 0..60 {
+    line.step(kitchen.make_chocolate())
+    for at in 0..4 {
+      _ = line.pick_up(at, line.tray_number(reach_start(at))) catch _ { continue }
+      if line.stations[at].carton.empty_slots() > 0 { line.put(at, none) }
+    }
+  }
+
+  line
+}
+
+// What a packer has once they've given up their spares.
+fn kept_by(line: Line, row: Row) -> List<Chocolate> {
+  var pieces = pieces_with(line, row.at, [])
+  for spare in row.spares {
+    _ = pieces.remove(pieces.find(spare) else panic("no such spare"))
+  }
+
+  pieces
+}
+
+test "giving up what the board says never leaves a packer unable to finish" {
+  line = careless_line(each(0..500))
+  for row in Board(line).rows {
+    order = line.stations[row.at].carton.order
+    coming = line.belt[..5 * row.at + 10].filter_map(tray => tray)
+    expect by_every_likely_row(order, kept_by(line, row) + coming)
+      == by_every_likely_row(order, pieces_with(line, row.at, []) + coming)
+  }
+}
+
+fn lacks(order: Order, pieces: [Chocolate]) -> Int {
+  order.wants.sum(want => max(want.count - pieces.count(piece => piece.has(want.quality)), 0))
+}
+
+test "a packer who has to wait would lack no less by keeping a spare in place of another piece" {
+  line = careless_line(each(0..500))
+  for row in Board(line).rows.filter(row => row.outlook is :waiting) {
+    order = line.stations[row.at].carton.order
+    kept = kept_by(line, row)
+    for spare in row.spares.filter(spare => not order.bans(spare)) {
+      for i in 0..kept.size {
+        instead = kept[..i] + [spare] + kept[i + 1..]
+        can_be_arranged =
+          2 * instead.count(piece => order.separates(piece, spare)) <= order.size + 1
+        expect not can_be_arranged or lacks(order, instead) >= lacks(order, kept)
+      }
+    }
+  }
+}
+
 test "the long lines have only hopes at every station and in every size of box, and each outlook" {
   var hopeful = Set<Int>(), sizes = Set<Int>(), outlooks = Set<Outlook>()
   for seed in 0..40 {
