@@ -29,6 +29,7 @@
 - A refused command changes nothing, and a mistyped one doesn't end the connection.
 - The board suggests an only hope just to someone whose only hope it is. It then serves whole boxes
   from the kitchen down, and doesn't search for the share-out that would finish the most.
+- Giving up what the board says to give up never leaves a packer unable to finish.
 - A packer who can't finish from what's on its way has no only hope.
 - Someone with no station can read the board, and hears the news and the talk, but can't speak.
 - A connection ends after 15 minutes of silence, a line of over 512 bytes, or a minute in which

@@ -69,21 +69,50 @@ fn complete(order: Order, chosen: [Offer], offers: [Offer]) -> List<Offer>? {
   none
 }
 
+// Which of their own pieces a packer should hold on to. They're the ones that do most for the
+// order, but if it can be filled from these offers, then just those that are used in filling it.
+pub fn worth_keeping(order: Order, offers: [Offer]) -> List<Offer> {
+  var left = offers.filter(offer => offer.position is none), best = List<Offer>()
+  while left.find_max_by(offer => wants_helped(order, best, offer.piece)) is some(index) {
+    next = left.remove(index)
+    if fits_a_start(order, best, next.piece) { best.push(next) }
+  }
+
+  found = find(order, best + unused(offers, best)) else return best
+  found.filter(offer => offer.position is none)
+}
+
 // For when `find` has no answer. Adds to `settled` the pieces that the packer already has and can
 // use, and each other one that has something that the box still lacks.
 pub fn make_a_start(order: Order, settled: [Offer], offers: [Offer]) -> List<Offer> {
   var chosen = copy settled
-  for offer in offers {
-    helps = order.wants.any(want => lack(want, chosen) > 0 and offer.piece.has(want.quality))
-    room = order.size - chosen.size
-    leaves_room =
-      order.wants.all(want => lack(want, chosen) < room or offer.piece.has(want.quality))
-    if (helps or offer.position is none) and leaves_room and can_add(order, chosen, offer.piece) {
-      chosen.push(offer)
-    }
+  for offer in unused(offers, settled) {
+    is_wanted = offer.position is none or wants_helped(order, chosen, offer.piece) > 0
+    if is_wanted and fits_a_start(order, chosen, offer.piece) { chosen.push(offer) }
   }
 
   chosen
+}
+
+// What's left of the offers. A packer may have two pieces alike, and a plan use just one.
+pub fn unused(offers: [Offer], plan: [Offer]) -> List<Offer> {
+  var left = copy offers
+  for offer in plan {
+    if left.find(offer) is some(index) { _ = left.remove(index) }
+  }
+
+  left
+}
+
+fn wants_helped(order: Order, chosen: [Offer], piece: Chocolate) -> Int {
+  order.wants.count(want => lack(want, chosen) > 0 and piece.has(want.quality))
+}
+
+// Whether the piece can be added, and leave room for what's lacking.
+fn fits_a_start(order: Order, chosen: [Offer], piece: Chocolate) -> Bool {
+  room = order.size - chosen.size
+  can_add(order, chosen, piece)
+    and order.wants.all(want => lack(want, chosen) < room or piece.has(want.quality))
 }
 
 fn lack(want: Want, chosen: [Offer]) -> Int {

@@ -274,21 +274,15 @@ fn Board.plan_whole_box(edit self, line: Line, edit row: Row) {
 fn Board.plan_a_start(edit self, line: Line, edit row: Row) {
   claim keeps_suggestions(old self, self)
 
+  order = line.stations[row.at].carton.order
   offers = @open_offers(line, row.at)
-  plan = assortment.make_a_start(
-    line.stations[row.at].carton.order,
-    offers.filter(offer => @taker(offer) is not none),
-    offers.filter(offer => @taker(offer) is none),
-  )
+  kept = assortment.worth_keeping(order, offers_to(line, row.at))
+  set_aside = offers.filter(offer => @taker(offer) is not none)
+  plan = assortment.make_a_start(order, kept + set_aside, offers)
   @suggest(row.at, positions_of(plan))
   row.spares = spares(offers, plan)
 }
 
 fn spares(offers: [Offer], plan: [Offer]) -> List<Chocolate> {
-  var unused = offers.filter(offer => offer.position is none)
-  for offer in plan {
-    if unused.find(offer) is some(index) { _ = unused.remove(index) }
-  }
-
-  unused.map(offer => offer.piece)
+  assortment.unused(offers.filter(offer => offer.position is none), plan).map(offer => offer.piece)
 }

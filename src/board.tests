@@ -2,7 +2,7 @@ import random
 import ./carton { Carton, Order, Want }
 import ./kitchen { Kitchen }
 import ./line { reach, reach_start }
-import ./samples { can_fill, can_finish_box, line_with, staffed, wanting }
+import ./samples { can_fill, can_finish_box, line_with, spec_order, staffed, wanting }
 
 fn board_for(orders: [Order], belt: Str) -> Board { Board(line_with(orders, belt)) }
 
@@ -54,6 +54,20 @@ test "a packer is told to give up a piece that's no use, and not one that their 
   }
 
   expect Board(line).rows[1].spares.map(spare => spare.name()) == ["milk mint square"]
+}
+
+test "of two pieces that suit no want, a packer keeps the one that can lie between the others" {
+  var line = line_with(
+    [Order { size: 2, wants: spec_order.wants }, spec_order],
+    "dark mint star, dark mint star, {"milk nut star, ".repeat(8)} milk mint star, milk mint heart",
+  )
+  for tray in [2, 1] {
+    _ = line.pick_up(1, tray)
+    line.put(1, none)
+  }
+
+  row = Board(line).rows[1]
+  expect row.outlook is :contested and row.spares.map(spare => spare.name()) == ["milk mint star"]
 }
 
 // Three packers grab and eat at random, which leaves the belt sparse enough for the slow model.
@@ -138,11 +152,7 @@ fn expect_sound_suggestions(line: Line) {
       expect row.hopes.has(position) or not board.rows.any(other => other.hopes.has(position))
     }
 
-    var pieces = pieces_with(line, row.at, positions)
-    for spare in row.spares {
-      _ = pieces.remove(pieces.find(spare) else panic("no such spare"))
-    }
-
+    pieces = kept_by(line, row) + positions.filter_map(position => line.belt[position])
     expect pieces.size <= order.size
     expect can_fill(order, pieces) == (row.outlook is :can_finish)
 
