@@ -72,6 +72,8 @@ fn complete(order: Order, chosen: [Offer], offers: [Offer]) -> List<Offer>? {
 // Which of their own pieces a packer should hold on to. They're the ones that do most for the
 // order, but if it can be filled from these offers, then just those that are used in filling it.
 pub fn worth_keeping(order: Order, offers: [Offer]) -> List<Offer> {
+  claim every offer in result { offer.position is none }
+
   var left = offers.filter(offer => offer.position is none), best = List<Offer>()
   while left.find_max_by(offer => wants_helped(order, best, offer.piece)) is some(index) {
     next = left.remove(index)
@@ -85,6 +87,8 @@ pub fn worth_keeping(order: Order, offers: [Offer]) -> List<Offer> {
 // For when `find` has no answer. Adds to `settled` the pieces that the packer already has and can
 // use, and each other one that has something that the box still lacks.
 pub fn make_a_start(order: Order, settled: [Offer], offers: [Offer]) -> List<Offer> {
+  claim every offer in result { settled.has(offer) or offers.has(offer) }
+
   var chosen = copy settled
   for offer in unused(offers, settled) {
     is_wanted = offer.position is none or wants_helped(order, chosen, offer.piece) > 0
@@ -96,6 +100,8 @@ pub fn make_a_start(order: Order, settled: [Offer], offers: [Offer]) -> List<Off
 
 // What's left of the offers. A packer may have two pieces alike, and a plan use just one.
 pub fn unused(offers: [Offer], plan: [Offer]) -> List<Offer> {
+  claim every offer in result { offers.has(offer) }
+
   var left = copy offers
   for offer in plan {
     if left.find(offer) is some(index) { _ = left.remove(index) }

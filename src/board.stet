@@ -71,6 +71,8 @@ spec fn keeps_its_promise(board: Board, row: Row, line: Line) -> Bool {
 }
 
 pub fn Board.new(line: Line) -> Board {
+  claim never panics except ["deep recursion"]  // The search goes one level down for each slot.
+  claim terminates
   claim result.suggested_to.size == line.belt.size
   claim every row in result.rows { is_true(row, line) }
   claim every row in result.rows { keeps_its_promise(result, row, line) }
@@ -156,7 +158,9 @@ pub proof fn only_hopes_are_real_and_none_is_missed(
 
 // All that a packer could still use: their box, their hand, and then the belt, soonest first.
 fn offers_to(line: Line, at: Size) -> List<Offer> {
-  claim if at < line.stations.size { lists(result, line.stations[at], coming_to(line, at)) }
+  proved require at < line.stations.size
+  claim never panics
+  claim lists(result, line.stations[at], coming_to(line, at)) and lie_within(result, line.belt.size)
 
   station = line.stations[at]
   var offers = List<Offer>()
@@ -218,6 +222,11 @@ fn positions_of(offers: [Offer]) -> List<Size> { offers.filter_map(offer => offe
 // Only hopes are set aside before anything else, and first for those who can have all of theirs.
 fn Board.set_hopes_aside(edit self, rows: [Row]) {
   proved require suggests_only_hopes(self, rows)
+  proved require every row in rows {
+    every position in row.hopes { position < @suggested_to.size }
+  }
+
+  claim never panics
   claim suggests_only_hopes(self, rows) and keeps_suggestions(old self, self)
   claim suggests_every_hope(self, rows)
 
@@ -230,6 +239,8 @@ fn Board.set_hopes_aside(edit self, rows: [Row]) {
 
 // A piece that's already suggested to someone stays theirs.
 fn Board.suggest(edit self, at: Size, positions: [Size]) {
+  proved require every position in positions { position < @suggested_to.size }
+  claim never panics
   claim @suggested_to.size == old @suggested_to.size
   claim every position, taker in old @suggested_to {
     @suggested_to[position]
@@ -243,6 +254,8 @@ fn Board.suggest(edit self, at: Size, positions: [Size]) {
 
 // The offers to a station, less those that are suggested to another.
 fn Board.open_offers(self, line: Line, at: Size) -> List<Offer> {
+  proved require at < line.stations.size
+
   offers_to(line, at).filter(offer => @taker(offer) is none or @taker(offer) == some(at))
 }
 
@@ -251,6 +264,7 @@ fn Board.taker(self, offer: Offer) -> Size? { @suggested_to[try offer.position] 
 fn Board.plan_whole_box(edit self, line: Line, edit row: Row) {
   proved require is_true(row, line), keeps_its_promise(self, row, line)
   proved require @suggested_to.size == line.belt.size
+  claim never panics except ["deep recursion"]
   claim keeps_its_promise(self, row, line)
   claim is_true(row, line) and row.at == old row.at
   claim keeps_suggestions(old self, self)
@@ -272,6 +286,8 @@ fn Board.plan_whole_box(edit self, line: Line, edit row: Row) {
 }
 
 fn Board.plan_a_start(edit self, line: Line, edit row: Row) {
+  proved require row.at < line.stations.size, @suggested_to.size == line.belt.size
+  claim never panics except ["deep recursion"]
   claim keeps_suggestions(old self, self)
 
   order = line.stations[row.at].carton.order

@@ -15,6 +15,12 @@ spec fn lists(offers: [Offer], station: Station, trays: [Chocolate?]) -> Bool {
   }
 }
 
+spec fn lie_within(offers: [Offer], end: Int) -> Bool {
+  every offer in offers {
+    if offer.position is some(position) { position < end }
+  }
+}
+
 proof fn count_places(places: [Chocolate?], kind: Chocolate) {
   claim places.filter_map(place => place).count_of(kind) == places.count_of(some(kind))
 }
