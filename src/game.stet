@@ -79,9 +79,11 @@ spec fn is_worked_by(station: Station, guest: GuestId) -> Bool {
   station.packer is some(packer) and packer.guest == guest
 }
 
-// Whether a guest left alone all but their own hand, box and stretch, and put nobody else out.
+// Whether a guest left alone all but their own hand, box and stretch, put nobody else out, and
+// neither made a piece nor unmade one.
 spec fn keeps_to_own(before: Line, after: Line, guest: GuestId) -> Bool {
-  after.stations.size == before.stations.size
+  identical(after.made, before.made)
+    and after.stations.size == before.stations.size
     and after.belt.size == before.belt.size
     and (every at, station in before.stations {
       is_worked_by(station, guest)

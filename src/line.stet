@@ -125,6 +125,11 @@ pub fn Line.new(orders: [Order]) -> Line {
 // Moves every tray along by one. The last one tips onto the floor, and `fresh` rides the first.
 pub fn Line.step(edit self, fresh: Chocolate) {
   claim @stations == old @stations
+  claim @belt[0] == some(fresh)
+  claim every kind: Chocolate {
+    @made.copies(kind) == (old @made).copies(kind) + Int(kind == fresh)
+  }
+
   claim every position in 1..@belt.size {
     @belt[position] == (old @belt)[position - 1]
       and @tray_number(position) == (old self).tray_number(position - 1)
@@ -208,9 +213,11 @@ pub fn Line.name_at(self, at: Size) -> Text {
   @stations[at].packer?.name else panic("the station has no packer")
 }
 
-// Whether a move left the other stations alone, and all of the belt that this one can't reach.
+// Whether a move left alone the other stations, the belt that this one can't reach, and the record
+// of what has left the kitchen.
 spec fn keeps_to_station(before: Line, after: Line, at: Int) -> Bool {
-  after.stations.size == before.stations.size
+  identical(after.made, before.made)
+    and after.stations.size == before.stations.size
     and after.belt.size == before.belt.size
     and (every other, station in before.stations {
       other == at or after.stations[other] == station
@@ -322,6 +329,11 @@ pub fn Line.ship(edit self, at: Size, take next: Order) {
   claim succeeds
     == meets((old self).stations[at].carton.slots, (old self).stations[at].carton.order)
   claim if fails { identical(self, old self) }
+  claim if succeeds {
+    @stations[at].carton.filled_slots() == 0
+      and @shipped.count == old @shipped.count + (old @stations)[at].carton.order.size
+  }
+
   claim if succeeds { @step_time() < (old self).step_time() or @speed == top_speed }
 
   carton = @stations[at].carton
