@@ -6,6 +6,14 @@
 - What is an "only hope", when the kitchen never stops? It's taken as a piece on the belt without
   which a packer can't finish from what's in their box, in their hand or not yet past them.
 - What if one piece is the only hope of two people? The board says so, and suggests it to one at most.
+- Should a packer who can't finish yet have only hopes? They have none, so nobody is warned off the
+  one white piece that's coming to someone who lacks two. The board could mark that piece too.
+- Should the board look for the share-out that finishes the most boxes? It doesn't, so it can say
+  "the rest is spoken for" when others could do with different pieces, or can't finish anyway.
+- Should the belt ever slow down? The spec only speeds it up. It eases when nothing ships, and starts
+  over when the line empties. Otherwise it would climb to five steps a second and stay there.
+- Should silence end a connection? After 15 minutes it does, even for an onlooker, or a packer who's
+  been told to wait. Otherwise someone who walks away keeps a station.
 
 ## Rules that must always hold
 1. A box ships only when its contents and arrangement meet every requirement, and then it can ship.
@@ -28,9 +36,8 @@
 - Shipped pieces count as boxed. Those that ride off the end land on the floor, and stay there.
 - A refused command changes nothing, and a mistyped one doesn't end the connection.
 - The board suggests an only hope just to someone whose only hope it is. It then serves whole boxes
-  from the kitchen down, and doesn't search for the share-out that would finish the most.
+  from the kitchen down.
 - Giving up what the board says to give up never leaves a packer unable to finish.
-- A packer who can't finish from what's on its way has no only hope.
 - Someone with no station can read the board, and hears the news and the talk, but can't speak.
 - A connection ends after 15 minutes of silence, a line of over 512 bytes, or a minute in which
   it can't be written to.

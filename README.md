@@ -47,10 +47,11 @@ way, but not without that piece. You can still take it, but everyone will hear t
 ## What's proved and what's tested
 
 Proved, for every line and order:
-- A box ships exactly when it's full and its contents and arrangement meet its order. Reading a
-  piece's coat, filling and shape, and putting an order into words, are only tested.
+- A box ships exactly when it's full and its contents and arrangement meet its order, and an empty
+  one takes its place. Reading a piece's coat, filling and shape, and putting an order into words,
+  are only tested.
 - Everything that leaves the kitchen is on the belt, held, boxed, eaten or on the floor. That holds
-  for each kind of chocolate, and for the totals that the board is given.
+  for each kind of chocolate, and for the totals that the board is given. No command makes a piece.
 - When the board calls a piece your only hope it really is, and it misses none. It finds that you
   can't finish from what's on its way exactly when that's so. Both are judged by whether any row of
   the pieces could ship, and not by the board's own search.
@@ -60,18 +61,20 @@ Proved, for every line and order:
 - No two trays show the same number, and the board never suggests one number to two stations. A tray
   keeps its number as it moves, and an empty hand can take any piece in reach by that number.
 - No command or hang-up changes anyone else's hand or box, or a tray outside the player's reach, or
-  puts anyone else out of their station. Telling whose connection it came from is only tested.
+  puts anyone else out of their station. Telling whose connection it came from is only tested, and
+  so is that nobody's flood ends another's connection.
 - Shipping shortens the time between steps, up to the top speed. That the belt keeps that time is
   only tested.
 
-The proofs about the board stop at what it works out, and suppose that working it out doesn't panic.
+The proofs about the board stop at what it works out. Working it out is proved to end without a
+panic, unless it runs out of stack, and its search goes just one level down for each slot of a box.
 
 Only tested:
 - What players are told of the board: its words, the "for you" on a tray, and each alert being sent
   once, to the right packer, after a step, a join, a move, a shipment or a departure.
 - Which packers are promised a whole box, and with which pieces; what's suggested to the others; and
   which pieces anyone is told to give up.
-- Every order can be filled, and nothing that players do causes a panic.
+- Every order can be filled, and nothing else that players do causes a panic.
 - Reading commands, joining, leaving, talk, players who act at once, floods, slow readers and
   shutdown. test/play.py plays the built server with 19 packers and 200 onlookers.
 
