@@ -102,6 +102,8 @@ proof fn nothing_worse_helps(order: Order, chosen: [Offer], unmet: [Want], offer
     if completes(order, chosen, offers, extra) { completes(order, chosen, left, extra) }
   } by {
     if extra.find(tried) is some(at) { stand_in(order, chosen, unmet, offers, extra, at) }
+
+    // If it had a piece like the first offer, then the first offer would have led somewhere.
     prove not extra.has(tried)
     prove every at, kind in extra { extra.count_of(kind) <= pieces_of(left).count_of(kind) } by {
       if is_as_good(order, unmet, tried, kind) { stand_in(order, chosen, unmet, offers, extra, at) }
