@@ -10,8 +10,8 @@
   one white piece that's coming to someone who lacks two. The board could mark that piece too.
 - Should the board look for the share-out that finishes the most boxes? It doesn't, so it can say
   "the rest is spoken for" when others could do with different pieces, or can't finish anyway.
-- Should the belt ever slow down? The spec only speeds it up. It eases when nothing ships, and starts
-  over when the line empties. Otherwise it would climb to five steps a second and stay there.
+- Should the belt ever slow down? The spec only speeds it up. It eases when nothing ships, and
+  starts over when the line empties. Otherwise it would climb to five steps a second and stay there.
 - Should silence end a connection? After 15 minutes it does, even for an onlooker, or a packer who's
   been told to wait. Otherwise someone who walks away keeps a station.
 
