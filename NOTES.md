@@ -1,19 +1,7 @@
 # Notes
 
 ## Open questions
-- Is "two dark pieces" exactly two? It's taken as at least two, and orders say so.
-- Who is a "neighbor"? It's taken as any packer farther along, not just the next one.
-- What is an "only hope", when the kitchen never stops? It's taken as a piece on the belt without
-  which a packer can't finish from what's in their box, in their hand or not yet past them.
-- What if one piece is the only hope of two people? The board says so, and suggests it to one at most.
-- Should a packer who can't finish yet have only hopes? They have none, so nobody is warned off the
-  one white piece that's coming to someone who lacks two. The board could mark that piece too.
-- Should the board look for the share-out that finishes the most boxes? It doesn't, so it can say
-  "the rest is spoken for" when others could do with different pieces, or can't finish anyway.
-- Should the belt ever slow down? The spec only speeds it up. It eases when nothing ships, and
-  starts over when the line empties. Otherwise it would climb to five steps a second and stay there.
-- Should silence end a connection? After 15 minutes it does, even for an onlooker, or a packer who's
-  been told to wait. Otherwise someone who walks away keeps a station.
+None.
 
 ## Rules that must always hold
 1. A box ships only when its contents and arrangement meet every requirement, and then it can ship.
@@ -22,6 +10,10 @@
 4. Nobody touches the belt outside their own stretch, or anyone else's hand or box.
 5. When the board calls a piece my only hope it really is, and it misses none.
 6. A finished box speeds the belt up, until it's at top speed.
+7. In a shift that nobody joins or leaves, everyone works each taken station for the same number of
+   steps.
+8. After a bell, everyone has their own hand, box and order, and no piece is made or lost.
+9. My score is exactly my shipped pieces, plus my spares, less twice my snatches.
 
 ## Other rules
 - The belt starts full, at 15 steps a minute. Each box adds 2, up to 300.
@@ -31,6 +23,10 @@
 - A name is up to 16 ASCII letters or digits, and no two packers' names differ only by case.
 - A packer who leaves drops what they hold. Their box and its order stay for the next one.
 - A box is one row of 3 to 6 slots. One piece can count toward two of its requirements.
+- "Two dark pieces" means at least two, and orders say so.
+- A neighbor is any packer farther along, not just the next one.
+- A packer who can't finish yet has no only hopes.
+- If one piece is the only hope of two people, the board says so, and suggests it to one.
 - Putting a piece in a full slot exchanges it for what was there.
 - `return` uses the empty tray in reach that's farthest along, and is refused if there's none.
 - Shipped pieces count as boxed. Those that ride off the end land on the floor, and stay there.
@@ -39,8 +35,12 @@
   from the kitchen down.
 - Giving up what the board says to give up never leaves a packer unable to finish.
 - Someone with no station can read the board, and hears the news and the talk, but can't speak.
-- A connection ends after 15 minutes of silence, a line of over 512 bytes, or a minute in which
-  it can't be written to.
+- Starting a shift doesn't put off the step that's already due. The ones after it come at 15.
+- A round's last step has its arrivals and alerts like any other, and then the bell rings.
+- A box earns all of its pieces for whoever ships it, even those packed earlier or by someone else.
+- Letting one piece by twice earns one spare. A take can be both a snatch and a cause for thanks.
+- A connection ends after 15 minutes of silence, even an onlooker's, a line of over 512 bytes, or
+  a minute in which it can't be written to.
 - Someone who falls 64 KB behind misses talk, news, arrivals and alerts until they catch up, and is
-  told so. They keep their station, and miss no reply.
+  told so. They keep their station, and miss no reply. What a bell shows counts as news.
 - A connection gets 20 lines a second, and can save up a burst of 100. Up to 1,000 can be open.
