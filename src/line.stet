@@ -208,6 +208,23 @@ pub fn Line.leave(edit self, at: Size) {
   if not @is_staffed() { @speed = starting_speed }
 }
 
+// The stations that have a packer, starting at the kitchen.
+pub fn Line.taken_stations(self) -> List<Size> {
+  var taken = List<Size>()
+  for at, station in @stations {
+    if station.packer is not none { taken.push(at) }
+  }
+
+  taken
+}
+
+// Moves each packer, with their hand and box, to the next taken station toward the kitchen. The
+// nearest one trades places with each of the others in turn, and so ends up farthest along.
+pub fn Line.rotate(edit self) {
+  taken = @taken_stations()
+  for i in 1..taken.size { @stations.swap(taken[i - 1], taken[i]) }
+}
+
 // The name of the packer at a station that has one.
 pub fn Line.name_at(self, at: Size) -> Text {
   @stations[at].packer?.name else panic("the station has no packer")

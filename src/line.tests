@@ -144,3 +144,31 @@ test "the belt eases after each 60 steps with nothing shipped" {
     }
   }
 }
+
+test "packers rotate with their hands and boxes, past a free station and the box that's left there" {
+  var line = Line(List.filled_by(5, at => Order { size: at + 1 }))
+  for step in 0..30 {
+    line.step(if step % 2 == 0 { truffle } else { praline })
+  }
+
+  for at in 1..5 {
+    _ = line.join(Packer { guest: at, name: "p{at}" }, at)
+    _ = line.pick_up(at, line.tray_number(reach_start(at)))
+    line.put(at, none)
+    _ = line.pick_up(at, line.tray_number(reach_start(at) + 1))
+  }
+
+  line.leave(2)
+  before = line
+  line.rotate()
+  expect line.stations == [0, 3, 2, 4, 1].map(at => before.stations[at])
+  expect line.belt == before.belt
+}
+
+test "a packer who's alone has nowhere to rotate to" {
+  var line = truffle_line()
+  line.leave(each(0, 1))
+  before = line
+  line.rotate()
+  expect line.stations == before.stations
+}
