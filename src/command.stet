@@ -1,4 +1,5 @@
 // What players can type. They count stations from 1, and a Command counts from 0.
+import ./shift { RoundLength, default_round_length }
 
 const max_name_size = 16
 
@@ -9,6 +10,7 @@ pub type Command =
   | board
   | move(Move)
   | ship
+  | shift(RoundLength)
   | say(Text)
   | quiet
   | help
@@ -49,6 +51,8 @@ pub fn parse(input: [u8]) -> Command {
     ["eat", slot] => :move(:eat(parse_ordinal(slot)))
     ["drop"] => :move(:drop)
     ["ship"] => :ship
+    ["shift"] => :shift(default_round_length)
+    ["shift", steps] => :shift(RoundLength.of(parse_number(steps)) else fail Mistake.bad_number)
     ["say", _, ..] => :say(parse_speech(text))
     ["quiet"] => :quiet
     ["help" | "?"] => :help

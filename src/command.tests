@@ -39,3 +39,9 @@ test "every move counts its slots from 1" {
   )
   expect parse(text) == :move(move)
 }
+
+test "a round has 1 to 200 steps, and 40 by default" {
+  expect parse("shift") == :shift(40)
+  expect parse("shift 1") == :shift(1) and parse("SHIFT 200") == :shift(200)
+  expect parse("shift {each("0", "201", "-1", "x", "99999999999999999999")}") fails :bad_number
+}

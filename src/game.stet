@@ -8,6 +8,8 @@ import ./command { Command, Move }
 import ./guests { Guests }
 import ./kitchen { Kitchen }
 import ./line { GuestId, Line, Packer, Refusal, Station, StationCount, reach }
+import ./shift { RoundLength, Shift }
+import ./shift_view
 import ./station_view { Alert }
 import ./view
 import ./wording
@@ -19,6 +21,7 @@ pub type Game {
   board: Board,              // worked out again after each change to the line
   alerts: List<Alert> = [],  // those that have been sent and still apply
   kitchen: Kitchen,
+  shift: Shift? = none,
   pub guests: Guests,
 }
   claim @board == Board(@line)
@@ -67,6 +70,36 @@ fn Game.step(edit self, edit tx: Tx) {
   }
 
   @send_new_alerts(edit tx)
+  @ring_bell_if_due(edit tx)
+}
+
+fn Game.ring_bell_if_due(edit self, edit tx: Tx) {
+  edit shift = @shift else return
+  bell = shift.step() else return
+  if bell is :last { return @end_shift(edit tx) }
+
+  @guests.announce(edit tx, "* The bell rings: {shift_view.round(shift)}.")
+  @line.rotate()
+  @board = Board(@line)
+  for at, station in @line.stations {
+    packer = station.packer else continue
+    @guests.tell_news(edit tx, packer.guest, station_view.whole(@line, @board, at))
+  }
+
+  @send_new_alerts(edit tx)
+}
+
+fn Game.start_shift(edit self, edit tx: Tx, at: Size, round_length: RoundLength) {
+  if @shift is not none { fail Refusal.shift_under_way }
+  shift = Shift(@line.taken_stations().map(taken => @line.name_at(taken)), round_length)
+  @guests.announce(edit tx, "* {@line.name_at(at)} starts a shift: {shift_view.length(shift)}.")
+  @shift = shift
+  @line.reset_speed()
+  @board = Board(@line)
+}
+
+fn Game.end_shift(edit self, edit tx: Tx) {
+  if @shift.take() is not none { @guests.announce(edit tx, "SHIFT OVER") }
 }
 
 pub fn Game.connect(edit self, edit tx: Tx) -> GuestId {
@@ -115,6 +148,7 @@ pub fn Game.run(edit self, edit tx: Tx, guest: GuestId, request: Command) {
     :board => @guests.tell(edit tx, guest, board_view.whole(@line, @board))
     :move(move) => @move(edit tx, guest, move)
     :ship => @ship(edit tx, guest)
+    :shift(round_length) => @start_shift(edit tx, @station_of(guest), round_length)
     :say(speech) => @guests.announce(edit tx, "<{@line.name_at(@station_of(guest))}> {speech}")
     :quiet => @guests.toggle_quiet(edit tx, guest)
     :help => @guests.tell(edit tx, guest, wording.help)
@@ -143,6 +177,7 @@ fn Game.leave(edit self, edit tx: Tx, at: Size) {
   @line.leave(at)
   @board = Board(@line)
   @send_new_alerts(edit tx)
+  if not @line.is_staffed() { @end_shift(edit tx) }
 }
 
 fn Game.move(edit self, edit tx: Tx, guest: GuestId, move: Move) {

@@ -42,6 +42,7 @@ pub type Refusal =
   | slot_empty
   | carton_full
   | not_ready
+  | shift_under_way
 
 // Chocolates that only need counting. Just the proofs know which ones they are.
 pub type Pile { pub readonly count: Size = 0, pieces: ProofOnly<List<Chocolate>> = proof_only([]) }
@@ -148,6 +149,8 @@ pub fn Line.step(edit self, fresh: Chocolate) {
 
 pub fn Line.step_time(self) -> Duration { 1m / @speed }
 
+pub fn Line.reset_speed(edit self) { @speed = starting_speed }
+
 pub fn Line.is_staffed(self) -> Bool { @stations.any(station => station.packer is not none) }
 
 // A tray keeps its number as it moves, so a command that's typed late can't get the wrong piece.
@@ -205,7 +208,7 @@ pub fn Line.leave(edit self, at: Size) {
   if @stations[at].hand.take() is some(piece) { @floor.add(piece) }
 
   @stations[at].packer = none
-  if not @is_staffed() { @speed = starting_speed }
+  if not @is_staffed() { @reset_speed() }
 }
 
 // The stations that have a packer, starting at the kitchen.

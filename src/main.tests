@@ -245,3 +245,68 @@ test "packers who follow the board at the same time all ship boxes" with scenari
     expect (receive("p0").count("> #") - speed).abs() <= 1
   })
 }
+
+// Ann has joined, and then Bob. #36 is about to leave her reach, and is his only hope.
+fn with_ann_and_bob(scenario: fn()) {
+  scenarios.run(main, settings: ["--listen", "127.0.0.1:8090", "--seed", "57"], () => {
+    for name in ["ann", "bob"] { _ = send(name, "join {name}") }
+    for name in ["ann", "onlooker"] { _ = receive(name) }
+    scenario()
+  })
+}
+
+const step = 4s
+
+test "a packer starts a shift, unless one is under way" with scenarios {
+  with_ann_and_bob(() => {
+    expect send("onlooker", "shift") == "? You need a station first. Type `join NAME`.\n"
+    for steps in ["0", "201", "x"] {
+      expect send("ann", "shift {steps}").starts_with("? That isn't a number you can use there.")
+    }
+
+    news = "* ann starts a shift: 2 rounds of 2 steps.\n"
+    expect send("ann", "shift 2") == news and receive("bob") == news and receive("onlooker") == news
+    expect send("bob", "shift") == "? A shift is already under way.\n"
+  })
+}
+
+test "packers bring their hand and box at a bell, and stay put at the last" with scenarios {
+  with_ann_and_bob(() => {
+    for input in ["shift 2", "pack 40", "take 39"] { _ = send("ann", input) }
+    wait(2 * step)
+    bell = "* The bell rings: round 2 of 2.\n"
+    expect receive("onlooker").ends_with(bell)
+    (ann, bob) = (receive("ann"), receive("bob"))
+    expect bob.contains("{bell}STATION 1: bob\nIn reach:\n  #42 ") and bob.contains("\n  #38 ")
+    expect bob.contains("Order: 3 pieces") and bob.contains("Box: 1[ ] 2[ ] 3[ ]\n")
+    expect ann.contains("{bell}STATION 2: ann\nIn reach:\n  #37 ") and ann.contains("\n  #33 ")
+    expect ann.contains("Order: 4 pieces") and ann.contains("Box: 1[milk mint square] 2[ ] ")
+    expect ann.contains("Hand: milk toffee star\n")
+
+    wait(2 * step)
+    for name in ["ann", "bob", "onlooker"] {
+      heard = receive(name)
+      expect heard.ends_with("SHIFT OVER\n")
+      expect not heard.contains("bell") and not heard.contains("STATION")
+    }
+
+    expect send("bob", "look").starts_with("STATION 1: bob\n")
+  })
+}
+
+test "bells move packers toward the kitchen, past the free stations" with scenarios {
+  with_ann_and_bob(() => {
+    _ = send("cy", "join cy 5")
+    expect send("ann", "shift 1").ends_with("* ann starts a shift: 3 rounds of 1 step.\n")
+    for names in [["bob", "cy", "ann"], ["cy", "ann", "bob"]] {
+      wait(step)
+      for i, station in [1, 2, 5] {
+        expect receive(names[i]).contains("STATION {station}: {names[i]}\n")
+      }
+    }
+
+    expect not receive("onlooker").contains("SHIFT OVER")
+    wait(step)
+    expect receive("onlooker").starts_with("SHIFT OVER\n")
+  })
+}

@@ -20,6 +20,7 @@ pub const help = """
   lift SLOT, eat SLOT  take a piece out of your box
   swap SLOT SLOT       rearrange your box
   ship                 send off a finished box, which speeds up the belt
+  shift [STEPS]        start a match, with a round of 40 steps (or 1 to 200) for each packer
   say TEXT             talk to everyone
   quiet                stop or start the line that each arriving tray prints
   leave                give up your station, and watch
@@ -49,4 +50,5 @@ pub table refusal(kind: Refusal) -> Str {
   :slot_empty      => "That slot is empty."
   :carton_full     => "Your box is full. Name a slot to exchange with."
   :not_ready       => "Your box doesn't meet its order yet. `look` says why."
+  :shift_under_way => "A shift is already under way."
 }
