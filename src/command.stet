@@ -11,6 +11,7 @@ pub type Command =
   | move(Move)
   | ship
   | shift(RoundLength)
+  | score
   | say(Text)
   | quiet
   | help
@@ -53,6 +54,7 @@ pub fn parse(input: [u8]) -> Command {
     ["ship"] => :ship
     ["shift"] => :shift(default_round_length)
     ["shift", steps] => :shift(RoundLength.of(parse_number(steps)) else fail Mistake.bad_number)
+    ["score"] => :score
     ["say", _, ..] => :say(parse_speech(text))
     ["quiet"] => :quiet
     ["help" | "?"] => :help

@@ -22,6 +22,7 @@ pub type Game {
   alerts: List<Alert> = [],  // those that have been sent and still apply
   kitchen: Kitchen,
   shift: Shift? = none,
+  last_standings: Frozen<Text>? = none,
   pub guests: Guests,
 }
   claim @board == Board(@line)
@@ -30,7 +31,10 @@ fn Game.new(take line: Line, take kitchen: Kitchen) -> Game {
   Game { board: Board(line), line, kitchen, guests: Guests() }
 }
 
-fn Game.visit_tables(edit self, edit visitor: Visitor) { @guests.visit_tables(edit visitor) }
+fn Game.visit_tables(edit self, edit visitor: Visitor) {
+  @guests.visit_tables(edit visitor)
+  if edit @shift is some(shift) { shift.scores.visit_tables(edit visitor) }
+}
 
 pub fn share(station_count: StationCount, seed: Int) -> SharedState<Game> {
   var kitchen = Kitchen(seed)
@@ -99,7 +103,15 @@ fn Game.start_shift(edit self, edit tx: Tx, at: Size, round_length: RoundLength)
 }
 
 fn Game.end_shift(edit self, edit tx: Tx) {
-  if @shift.take() is not none { @guests.announce(edit tx, "SHIFT OVER") }
+  shift = @shift.take() else return
+  standings = Frozen.of(shift_view.final_standings(shift.scores))
+  @guests.announce(edit tx, standings.value)
+  @last_standings = standings
+}
+
+fn Game.standings(self) -> Text {
+  if @shift is some(shift) { return shift_view.standings(shift) }
+  if @last_standings is some(standings) { standings.value } else { "No shift yet." }
 }
 
 pub fn Game.connect(edit self, edit tx: Tx) -> GuestId {
@@ -149,6 +161,7 @@ pub fn Game.run(edit self, edit tx: Tx, guest: GuestId, request: Command) {
     :move(move) => @move(edit tx, guest, move)
     :ship => @ship(edit tx, guest)
     :shift(round_length) => @start_shift(edit tx, @station_of(guest), round_length)
+    :score => @guests.tell(edit tx, guest, @standings())
     :say(speech) => @guests.announce(edit tx, "<{@line.name_at(@station_of(guest))}> {speech}")
     :quiet => @guests.toggle_quiet(edit tx, guest)
     :help => @guests.tell(edit tx, guest, wording.help)
@@ -167,6 +180,7 @@ fn Game.look(edit self, edit tx: Tx, guest: GuestId) {
 fn Game.join(edit self, edit tx: Tx, packer: Packer, wanted: Size?) {
   at = @line.join(packer, wanted)
   @board = Board(@line)
+  if edit @shift is some(shift) { shift.scores.join(packer.name) }
   @guests.announce(edit tx, "* {packer.name} steps up to station {at + 1}.")
   @look(edit tx, packer.guest)
   @send_new_alerts(edit tx)
@@ -174,6 +188,7 @@ fn Game.join(edit self, edit tx: Tx, packer: Packer, wanted: Size?) {
 
 fn Game.leave(edit self, edit tx: Tx, at: Size) {
   @guests.announce(edit tx, "* {@line.name_at(at)} leaves station {at + 1}.")
+  if edit @shift is some(shift) { shift.scores.leave(@line.name_at(at)) }
   @line.leave(at)
   @board = Board(@line)
   @send_new_alerts(edit tx)
@@ -214,17 +229,25 @@ fn Game.move(edit self, edit tx: Tx, guest: GuestId, move: Move) {
 // Taking someone else's only hope is allowed, but everyone hears of it.
 fn Game.pick_up(edit self, edit tx: Tx, edit line: Line, at: Size, tray: Int) {
   position = line.pick_up(at, tray)
-  victims = @board.hoping_for(position).filter(other => other != at)
-  if victims.is_empty() { return }
-  owners = victims.map(victim => "{line.name_at(victim)}'s").join(" and ")
-  label = view.tray_label(line, position)
-  @guests.announce(edit tx, "* {line.name_at(at)} takes {label}, which was {owners} only hope!")
+  name = line.name_at(at)
+  news = "* {name} takes {view.tray_label(line, position)}"
+  hopefuls = @board.hoping_for(position)
+  victims = hopefuls.filter(other => other != at)
+  if not victims.is_empty() {
+    owners = victims.map(victim => "{line.name_at(victim)}'s").join(" and ")
+    @guests.announce(edit tx, "{news}, which was {owners} only hope!")
+  }
+
+  edit shift = @shift else return
+  if not hopefuls.is_empty() and not hopefuls.has(at) { shift.scores.snatch(name) }
 }
 
 fn Game.ship(edit self, edit tx: Tx, guest: GuestId) {
   at = @station_of(guest)
+  pieces = @line.stations[at].carton.filled_slots()
   @line.ship(at, @kitchen.make_order())
   @board = Board(@line)
+  if edit @shift is some(shift) { shift.scores.ship(@line.name_at(at), pieces) }
   news = "* {@line.name_at(at)} ships box {@line.boxes_shipped}!"
   @guests.announce(edit tx, "{news} The belt is up to {view.speed(@line)}.")
   @look(edit tx, guest)

@@ -295,3 +295,25 @@ test "a shift ends when its last packer leaves or hangs up, and not before" {
   if each(false, true) { _ = game.enter(bob, "leave") } else { game.disconnect(edit tx, bob) }
   expect game.hear(ann).starts_with("* bob leaves station 2.\nSHIFT OVER\n")
 }
+
+test "a box scores its pieces only during a shift, and each shift starts from 0" {
+  var game = game_on("{"milk nut round, ".repeat(9)} white mint star, dark nut star")
+  for input in ["pack 1", "ship"] { _ = game.enter(bob, input) }
+  for input in ["pack 2", "shift 1", "ship"] { _ = game.enter(ann, input) }
+  for _ in 0..2 { game.advance() }
+  expect game.hear(bob).ends_with("""
+    SHIFT OVER
+    1. ann: score 1 (shipped 1, spared 0, snatched 0)
+    2. bob: score 0 (shipped 0, spared 0, snatched 0)
+
+    """)
+  _ = game.enter(bob, "shift")
+  expect game.enter(bob, "score").count("score 0 (shipped 0, spared 0, snatched 0)") == 2
+}
+
+test "taking an only hope that you share is announced, but isn't a snatch" {
+  var game = game_with("dark mint star")
+  _ = game.enter(ann, "shift")
+  expect game.enter(ann, "take 1").contains("which was bob's only hope!")
+  expect game.enter(ann, "score").contains("ann: score 0 (shipped 0, spared 0, snatched 0)")
+}

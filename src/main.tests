@@ -257,8 +257,15 @@ fn with_ann_and_bob(scenario: fn()) {
 
 const step = 4s
 
+const both_at_zero = """
+  1. ann: score 0 (shipped 0, spared 0, snatched 0)
+  1. bob: score 0 (shipped 0, spared 0, snatched 0)
+
+  """
+
 test "a packer starts a shift, unless one is under way" with scenarios {
   with_ann_and_bob(() => {
+    expect send("onlooker", "score") == "No shift yet.\n"
     expect send("onlooker", "shift") == "? You need a station first. Type `join NAME`.\n"
     for steps in ["0", "201", "x"] {
       expect send("ann", "shift {steps}").starts_with("? That isn't a number you can use there.")
@@ -267,6 +274,7 @@ test "a packer starts a shift, unless one is under way" with scenarios {
     news = "* ann starts a shift: 2 rounds of 2 steps.\n"
     expect send("ann", "shift 2") == news and receive("bob") == news and receive("onlooker") == news
     expect send("bob", "shift") == "? A shift is already under way.\n"
+    expect send("onlooker", "score") == "SHIFT: round 1 of 2, bell in 2\n{both_at_zero}"
   })
 }
 
@@ -286,7 +294,7 @@ test "packers bring their hand and box at a bell, and stay put at the last" with
     wait(2 * step)
     for name in ["ann", "bob", "onlooker"] {
       heard = receive(name)
-      expect heard.ends_with("SHIFT OVER\n")
+      expect heard.ends_with("SHIFT OVER\n{both_at_zero}")
       expect not heard.contains("bell") and not heard.contains("STATION")
     }
 
@@ -308,5 +316,46 @@ test "bells move packers toward the kitchen, past the free stations" with scenar
     expect not receive("onlooker").contains("SHIFT OVER")
     wait(step)
     expect receive("onlooker").starts_with("SHIFT OVER\n")
+  })
+}
+
+test "each snatch costs 2, unless it's refused, and returning it refunds nothing" with scenarios {
+  with_ann_and_bob(() => {
+    _ = send("ann", "shift")
+    expect send("ann", "pack 36 9") == "? Your box doesn't have that slot.\n"
+    expect send("ann", "score").ends_with(both_at_zero)
+    for input in ["take 36", "return"] {
+      _ = send("ann", input)
+      expect send("ann", "score").ends_with("2. ann: score -2 (shipped 0, spared 0, snatched 1)\n")
+    }
+
+    _ = send("ann", "take 36")
+    expect send("ann", "score") == """
+      SHIFT: round 1 of 2, bell in 40
+      1. bob: score 0 (shipped 0, spared 0, snatched 0)
+      2. ann: score -4 (shipped 0, spared 0, snatched 2)
+
+      """
+  })
+}
+
+test "a score outlasts its connection, and the standings outlast their shift" with scenarios {
+  with_ann_and_bob(() => {
+    for input in ["shift", "take 36"] { _ = send("ann", input) }
+    close("ann")
+    expect send("ann again", "join ANN 4").contains("STATION 4: ANN\n")
+    _ = send("cy", "join cy")
+    for name in ["cy", "ann again"] { _ = send(name, "leave") }
+    standings = """
+      SHIFT OVER
+      1. bob: score 0 (shipped 0, spared 0, snatched 0)
+      2. ANN: score -2 (shipped 0, spared 0, snatched 1)
+
+      """
+    expect send("bob", "leave").ends_with(standings)
+    for name in ["cy", "ann again", "onlooker"] { expect receive(name).ends_with(standings) }
+
+    _ = send("cy", each("join cy", "join Ann"))
+    expect send("cy", "score") == standings
   })
 }

@@ -1,4 +1,5 @@
 // A shift is a match, with one round for each packer who was there at its start.
+import ./scores { Scores }
 
 // In steps of the belt.
 pub type RoundLength = Int where 1 <= it <= 200
@@ -9,12 +10,13 @@ pub type Shift {
   pub readonly round_length: RoundLength,
   pub readonly round: Size = 1,
   pub readonly bell_in: RoundLength,  // the steps that are left in this round
+  pub scores: Scores,
 }
 
 pub type Bell = next_round | last
 
 pub fn Shift.new(names: [Text], round_length: RoundLength) -> Shift {
-  Shift { rounds: names.size, round_length, bell_in: round_length }
+  Shift { rounds: names.size, round_length, bell_in: round_length, scores: Scores(names) }
 }
 
 // Counts a step of the belt, and returns the bell that follows it, if one does.

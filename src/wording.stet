@@ -21,6 +21,7 @@ pub const help = """
   swap SLOT SLOT       rearrange your box
   ship                 send off a finished box, which speeds up the belt
   shift [STEPS]        start a match, with a round of 40 steps (or 1 to 200) for each packer
+  score                see the standings: +1 a piece shipped, +1 a spare, -2 a snatch
   say TEXT             talk to everyone
   quiet                stop or start the line that each arriving tray prints
   leave                give up your station, and watch
