@@ -7,7 +7,7 @@ import ./board_view
 import ./command { Command, Move }
 import ./guests { Guests }
 import ./kitchen { Kitchen }
-import ./line { GuestId, Line, Packer, Refusal, Station, StationCount, reach }
+import ./line { GuestId, Line, Packer, Refusal, Station, StationCount, reach, reach_end }
 import ./shift { RoundLength, Shift }
 import ./shift_view
 import ./station_view { Alert }
@@ -61,8 +61,10 @@ pub fn drive_belt() {
 fn Game.step(edit self, edit tx: Tx) {
   if not @line.is_staffed() { return }
   speed = @line.speed
+  @note_spares()
   @line.step(@kitchen.make_chocolate())
   @board = Board(@line)
+  if edit @shift is some(shift) { shift.scores.forget_tray(@line.tray_number(0)) }
   if @line.speed < speed {
     @guests.announce(edit tx, "* Nothing is shipping. The belt eases to {view.speed(@line)}.")
   }
@@ -75,6 +77,19 @@ fn Game.step(edit self, edit tx: Tx) {
 
   @send_new_alerts(edit tx)
   @ring_bell_if_due(edit tx)
+}
+
+// Notes each only hope that the coming step will carry out of someone else's reach.
+fn Game.note_spares(edit self) {
+  edit shift = @shift else return
+  for at in @line.taken_stations() {
+    position = reach_end(at) - 1
+    for hopeful in @board.hoping_for(position) {
+      if hopeful > at {
+        shift.scores.let_by(@line.tray_number(position), @line.name_at(at), @line.name_at(hopeful))
+      }
+    }
+  }
 }
 
 fn Game.ring_bell_if_due(edit self, edit tx: Tx) {
@@ -240,6 +255,10 @@ fn Game.pick_up(edit self, edit tx: Tx, edit line: Line, at: Size, tray: Int) {
 
   edit shift = @shift else return
   if not hopefuls.is_empty() and not hopefuls.has(at) { shift.scores.snatch(name) }
+  sparers = shift.scores.settle(tray, name)
+  if not sparers.is_empty() {
+    @guests.announce(edit tx, "{news}, with thanks to {sparers.join(" and ")}.")
+  }
 }
 
 fn Game.ship(edit self, edit tx: Tx, guest: GuestId) {

@@ -317,3 +317,90 @@ test "taking an only hope that you share is announced, but isn't a snatch" {
   expect game.enter(ann, "take 1").contains("which was bob's only hope!")
   expect game.enter(ann, "score").contains("ann: score 0 (shipped 0, spared 0, snatched 0)")
 }
+
+const cy = 2
+const seed_without_dark = 56  // None of this kitchen's first six pieces is dark.
+
+// Ann, Bob and Cy have just begun a shift. #01 is about to leave Ann's reach, and is Cy's only
+// hope.
+fn game_with_hope_for_cy(shift: Str = "shift") -> Game {
+  (mint, dark) = (wanting([:filling(:mint)]), wanting([:coat(:dark)]))
+  belt = "{"milk nut round, ".repeat(9)} dark nut star"
+  var game = Game(line_with([mint, mint, dark], belt), Kitchen(seed_without_dark))
+  for _ in 0..3 { _ = game.guests.add() }
+  _ = game.enter(ann, shift)
+  game
+}
+
+fn Game.advance_by(edit self, steps: Size) {
+  for _ in 0..steps { @advance() }
+}
+
+test "sparers are thanked in the order that they let it by, as last named, even if they've left" {
+  var game = game_with_hope_for_cy()
+  game.advance()
+  for input in ["leave", "join abe 2"] { _ = game.enter(bob, input) }
+  game.advance_by(5)
+  for input in ["leave", "join ABE 2", "leave"] { _ = game.enter(bob, input) }
+  _ = game.enter(cy, "leave")
+  _ = game.enter(bob, "join CY 3")
+  expect game.enter(bob, "take 1").contains("* CY takes #01, with thanks to ann and ABE.\n")
+  expect game.enter(bob, "score") == """
+    SHIFT: round 1 of 3, bell in 34
+    1. ABE: score 1 (shipped 0, spared 1, snatched 0)
+    1. ann: score 1 (shipped 0, spared 1, snatched 0)
+    3. bob: score 0 (shipped 0, spared 0, snatched 0)
+    3. CY: score 0 (shipped 0, spared 0, snatched 0)
+
+    """
+}
+
+test "letting one piece by twice earns one spare" {
+  var game = game_with_hope_for_cy()
+  game.advance()
+  for guest in [ann, bob] { _ = game.enter(guest, "leave") }
+  _ = game.enter(ann, "join ann 2")
+  game.advance_by(5)
+  expect game.enter(cy, "take 1").contains("* cy takes #01, with thanks to ann.\n")
+  expect game.enter(cy, "score").contains("ann: score 1 ")
+}
+
+test "a spare is lost if someone else takes the piece first, even to return it" {
+  var game = game_with_hope_for_cy()
+  game.advance_by(5)
+  for input in ["take 1", "return"] { _ = game.enter(bob, input) }
+  game.advance()
+  expect game.enter(cy, "take 1").contains("* cy takes #01, with thanks to bob.\n")
+}
+
+test "a spare outlasts a bell, and one on a round's last step goes to who was there for it" {
+  var game = game_with_hope_for_cy("shift 1")
+  game.advance()
+  expect game.enter(cy, "take 1").contains("* cy takes #01, with thanks to ann.\n")
+}
+
+test "a spare counts when it's no longer needed, and taking it can be a snatch too" {
+  var game = game_with_hope_for_cy()
+  game.advance()
+  for guest in [bob, cy] { _ = game.enter(guest, "leave") }
+  _ = game.enter(bob, "join bob 3")
+  _ = game.enter(cy, "join cy 2")
+  expect game.enter(cy, "take 1").starts_with(
+    "* cy takes #01, which was bob's only hope!\n* cy takes #01, with thanks to ann.\n"
+  )
+  expect game.enter(cy, "score").contains("cy: score -2 ")
+}
+
+test "a spare doesn't carry over to the next shift" {
+  var game = game_with_hope_for_cy("shift 1")
+  game.advance_by(3)
+  for guest in [ann, cy] { _ = game.enter(guest, "leave") }
+  for input in ["join cy 2", "shift"] { _ = game.enter(cy, input) }
+  expect not game.enter(cy, "take 1").contains("thanks")
+}
+
+test "a spare doesn't pass to a later piece that has the same tray number" {
+  var game = game_with_hope_for_cy("shift 200")
+  game.advance_by(106)
+  expect not game.enter(cy, "take 1").contains("thanks")
+}

@@ -359,3 +359,35 @@ test "a score outlasts its connection, and the standings outlast their shift" wi
     expect send("cy", "score") == standings
   })
 }
+
+test "a spare and a shipped box both score" with scenarios {
+  with_ann_and_bob(() => {
+    _ = send("ann", "shift")
+    for input in ["pack 35 1", "pack 33 2"] { _ = send("bob", input) }
+    wait(step)
+    thanks = "* bob takes #36, with thanks to ann.\n"
+    expect send("bob", "pack 36 9").ends_with("? Your box doesn't have that slot.\n")
+    expect send("bob", "pack 36 3").starts_with(thanks)
+    for name in ["ann", "onlooker"] { expect receive(name).count(thanks) == 1 }
+    _ = send("bob", "ship")
+    expect send("bob", "score") == """
+      SHIFT: round 1 of 2, bell in 39
+      1. bob: score 3 (shipped 1, spared 0, snatched 0)
+      2. ann: score 1 (shipped 0, spared 1, snatched 0)
+
+      """
+  })
+}
+
+test "a spare counts once, and only if the piece was let by in the shift" with scenarios {
+  spares = each(0, 1)
+  with_ann_and_bob(() => {
+    if spares == 1 { _ = send("ann", "shift") }
+    wait(step)
+    if spares == 0 { _ = send("ann", "shift") }
+    for input in ["take 36", "return", "take 36"] { expect not send("bob", input).contains("? ") }
+    heard = send("ann", "score")
+    expect heard.count("with thanks to ann") == spares
+    expect heard.contains("ann: score {spares} (shipped 0, spared {spares}, snatched 0)\n")
+  })
+}
