@@ -404,3 +404,171 @@ test "a spare doesn't pass to a later piece that has the same tray number" {
   game.advance_by(106)
   expect not game.enter(cy, "take 1").contains("thanks")
 }
+
+// The slow model of a shift keeps a diary, and works out each answer from the whole of it. A tray
+// is known by how many pieces had been made when it left the kitchen, which never repeats.
+type Entry =
+  | joined(name: Text)
+  | shipped(name: Text, pieces: Int)
+  | let_by(name: Text, tray: Int, hopefuls: List<Text>)
+  | took(name: Text, tray: Int, hopefuls: List<Text>)
+
+data Diary { starters: List<Text>, round_length: Int, steps: Int = 0, entries: List<Entry> = [] }
+
+fn is_among(name: Str, names: [Text]) -> Bool {
+  names.any(other => other.equals_no_case_ascii(name))
+}
+
+fn Game.names(self) -> List<Text> {
+  @line.stations.filter_map(station => copy station.packer?.name)
+}
+
+fn Game.hopefuls(self, position: Size, from: Size = 0) -> List<Text> {
+  @board.hoping_for(position).filter(at => at >= from).map(at => @line.name_at(at))
+}
+
+// `before` is the game just before a guest's action.
+fn Diary.write(edit self, before: Game, guest: GuestId, action: Action) {
+  line = before.line
+  if action is :step {
+    @steps += 1
+    for row in before.board.rows {
+      last = 5 * row.at + 9
+      hopefuls = before.hopefuls(last, from: row.at + 1)
+      @entries.push(:let_by(line.name_at(row.at), line.made.count - last, hopefuls))
+    }
+  }
+
+  at = line.station_of(guest) else return
+  name = line.name_at(at)
+  position = match action {
+    :ship => return @entries.push(:shipped(name, line.stations[at].carton.order.size))
+    :pack(offset) => 5 * at + 4 + offset
+    :move(:pick_up(number)) => (line.made.count - number).floor_mod(100)
+    else => return
+  }
+
+  @entries.push(:took(name, line.made.count - position, before.hopefuls(position)))
+}
+
+// Who is thanked for this entry.
+fn Diary.sparers(self, index: Size) -> List<Text> {
+  :took(taker, tray, _) = @entries[index] else return []
+  var sparers = List<Text>()
+  for entry in @entries[..index] {
+    if entry is :took(_, other, _) and other == tray { sparers.clear() }
+    if entry is :let_by(name, other, hopefuls) and other == tray and is_among(taker, hopefuls) {
+      sparers.push_unique(@last_typed(name))
+    }
+  }
+
+  sparers
+}
+
+fn Diary.names(self) -> List<Text> {
+  @starters + @entries.filter_map(entry => if entry is :joined(name) { copy name } else { none })
+}
+
+fn Diary.last_typed(self, name: Str) -> Text {
+  @names().last_where(other => other.equals_no_case_ascii(name)) else panic("they never joined")
+}
+
+fn Diary.standings(self, present: [Text]) -> Text {
+  thanked = List.filled_by(@entries.size, index => @sparers(index)).flat_map(names => names)
+  var rows = List<(Int, Text, Text)>()
+  for name in Set.of(@names().map(name => @last_typed(name))) {
+    var boxes = List<Int>(), snatches = 0
+    for entry in @entries {
+      if entry is :shipped(who, pieces) and who.equals_no_case_ascii(name) { boxes.push(pieces) }
+      if entry is :took(who, _, hopefuls) and who.equals_no_case_ascii(name) {
+        if hopefuls.size > 0 and not is_among(who, hopefuls) { snatches += 1 }
+      }
+    }
+
+    spares = thanked.count(other => other == name)
+    if boxes.size + spares + snatches == 0 and not is_among(name, @starters + present) { continue }
+    score = boxes.sum() + spares - 2 * snatches
+    counts = "(shipped {boxes.size}, spared {spares}, snatched {snatches})"
+    rows.push((-score, name.lower_ascii(), "{name}: score {score} {counts}"))
+  }
+
+  var text = if present.is_empty() or @steps == @starters.size * @round_length {
+    "SHIFT OVER\n"
+  } else {
+    left = @round_length - @steps % @round_length
+    "SHIFT: round {@steps / @round_length + 1} of {@starters.size}, bell in {left}\n"
+  }
+
+  for row in rows.sorted() {
+    text.add("{1 + rows.count(other => other.0 < row.0)}. {row.2}\n")
+  }
+
+  text
+}
+
+// Now and then, takes any only hope that's in reach.
+fn Game.greedy_action(self, guest: GuestId, edit rng: random.Rng) -> Action {
+  if @line.station_of(guest) is some(at) and rng.chance(0.1) {
+    for position in 5 * at + 5..5 * at + 10 {
+      if @hopefuls(position).size > 0 { return :move(:pick_up(@line.tray_number(position))) }
+    }
+  }
+
+  @likely_action(guest, edit rng)
+}
+
+test "through many shifts, the standings, thanks and bells are those of the slow model" {
+  seed = each(0..4)
+  var kitchen = Kitchen(seed), rng = random.stream(seed, 1)
+  var game = Game(Line(List.filled_by(6, _ => kitchen.make_order())), kitchen)
+  guests = List.filled_by(5, _ => game.guests.add())
+  onlooker = game.guests.add()
+  names: List<Text> = ["ann", "Ann", "bob", "BOB", "cy", "Cy", "Dee", "eve", "flo", "9"]
+  var all_heard = ""
+  for round_length in [30, 1, 7, 40, 2, 12, 25, 4, 18, 40] {
+    for guest in guests {
+      _ = game.enter(guest, "join {names[2 * guest]}") catch _ { continue }
+    }
+
+    var diary = Diary { starters: game.names(), round_length }
+    starter = guests.first_where(guest => game.line.station_of(guest) is not none)
+    _ = game.enter(starter else panic("nobody joined"), "shift {round_length}")
+    while game.shift is not none {
+      for guest in 0..=onlooker { _ = game.hear(guest) }
+
+      actor = rng.below(guests.size)
+      action = game.greedy_action(actor, edit rng)
+      var draft = game
+      first_new = diary.entries.size
+      if action is :join {
+        name = names[rng.below(names.size)]
+        _ = draft.enter(actor, "join {name} {rng.between(1, 6)}") catch _ { continue }
+        diary.entries.push(:joined(name))
+      } else {
+        draft.act(actor, action) catch _ { continue }
+        diary.write(game, actor, action)
+      }
+
+      game = draft
+      heard = game.hear(onlooker)
+      all_heard.add(heard)
+      sparers = if diary.entries.size > first_new { diary.sparers(first_new) } else { [] }
+      thanks = heard.lines().filter_map(row => row.cut_text("with thanks to ").1).join("")
+      expect thanks == if sparers.is_empty() { "" } else { "{sparers.join(" and ")}." }
+
+      standings = diary.standings(game.names())
+      is_over = standings.starts_with("SHIFT OVER")
+      expect game.enter(onlooker, "score") == standings and heard.ends_with(standings) == is_over
+
+      has_rung = action is :step and diary.steps % round_length == 0 and not is_over
+      expect heard.contains("* The bell rings") == has_rung
+      for guest in guests {
+        since_bell = game.hear(guest).cut_text("* The bell rings").1 else continue
+        alerts = since_bell.lines().filter(row => row.starts_with("! ")).map(row => Text(row))
+        expect alerts == game.due_alerts(guest)
+      }
+    }
+  }
+
+  for news in ["with thanks to", "ships box", "only hope!"] { expect all_heard.count(news) >= 3 }
+}

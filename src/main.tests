@@ -391,3 +391,17 @@ test "a spare counts once, and only if the piece was let by in the shift" with s
     expect heard.contains("ann: score {spares} (shipped 0, spared {spares}, snatched 0)\n")
   })
 }
+
+test "packers who ask for a shift at once start just one, and all hear which" with scenarios {
+  with_server(() => {
+    for i in 0..3 { _ = send("p{i}", "join p{i}") }
+    replies = simulate(only: [], () => tasks.map_index(3, i => send("p{i}", "shift {i + 10}")))
+    expect replies.count(reply => reply.contains("? A shift is already under way.")) == 2
+    first = replies.find_where(reply => not reply.contains("? ")) else panic("all were refused")
+    for i, reply in replies {
+      heard = reply + receive("p{i}")
+      expect heard.count("starts a shift") == 1
+      expect heard.contains("* p{first} starts a shift: 3 rounds of {first + 10} steps.\n")
+    }
+  })
+}
