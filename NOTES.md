@@ -42,5 +42,6 @@ None.
 - A connection ends after 15 minutes of silence, even an onlooker's, a line of over 512 bytes, or
   a minute in which it can't be written to.
 - Someone who falls 64 KB behind misses talk, news, arrivals and alerts until they catch up, and is
-  told so. They keep their station, and miss no reply. What a bell shows counts as news.
+  told so. They keep their station, and miss no reply. What a bell shows counts as news, but the
+  final standings reach everyone who isn't behind, however long they are.
 - A connection gets 20 lines a second, and can save up a burst of 100. Up to 1,000 can be open.

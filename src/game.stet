@@ -120,7 +120,7 @@ fn Game.start_shift(edit self, edit tx: Tx, at: Size, round_length: RoundLength)
 fn Game.end_shift(edit self, edit tx: Tx) {
   shift = @shift.take() else return
   standings = Frozen.of(shift_view.final_standings(shift.scores))
-  @guests.announce(edit tx, standings.value)
+  @guests.announce_at_length(edit tx, standings)
   @last_standings = standings
 }
 

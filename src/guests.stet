@@ -8,10 +8,14 @@ pub const max_outbox_size = 64 << 10  // A guest who falls further behind misses
 const output_added = tasks.Notify.new()
 
 pub data Outbox {
+  earlier: List<Frozen<Text>> = [],  // This is sent before the text, and guests may share it.
   text: Text = "",
   is_full: Bool = false,  // No more news is added.
   is_last: Bool = false,  // The connection ends once the text is sent.
 }
+
+fn Outbox.takes_news(self) -> Bool { not @is_full and not @is_last }
+fn Outbox.has_room_for(self, message: Str) -> Bool { @text.size + message.size <= max_outbox_size }
 
 pub type Guests { outboxes: Table<GuestId, Outbox>, quiet: Set<GuestId> = Set(), next_id: GuestId }
 
@@ -56,14 +60,30 @@ pub fn Guests.tell(edit self, edit tx: Tx, guest: GuestId, message: Str) {
 // For what a guest didn't ask for. Others decide how much there is, so too much is just left out.
 pub fn Guests.tell_news(edit self, edit tx: Tx, guest: GuestId, message: Str) {
   outbox = @outboxes.at(guest)
-  if outbox.is_full or outbox.is_last { return }
-  if outbox.text.size + message.size <= max_outbox_size { return @tell(edit tx, guest, message) }
+  if not outbox.takes_news() { return }
+  if outbox.has_room_for(message) { return @tell(edit tx, guest, message) }
   @tell(edit tx, guest, "You fell behind, and missed some news.")
   @outboxes.at_to_edit(guest).is_full = true
 }
 
 pub fn Guests.announce(edit self, edit tx: Tx, message: Str) {
   for guest in @outboxes.keys() { @tell_news(edit tx, guest, message) }
+}
+
+// For news that may be too long even for a guest who isn't behind. An outbox can hold one such
+// message beyond its limit, and they all share one copy of it.
+pub fn Guests.announce_at_length(edit self, edit tx: Tx, message: Frozen<Text>) {
+  for guest in @outboxes.keys() {
+    edit outbox = @outboxes.at_to_edit(guest)
+    if outbox.takes_news()
+        and outbox.earlier.is_empty()
+        and not outbox.has_room_for(message.value) {
+      outbox.earlier = [Frozen.of(replace(edit outbox.text, "\n")), message]
+      tx.wake_all(doorbell(guest))
+    } else {
+      @tell_news(edit tx, guest, message.value)
+    }
+  }
 }
 
 pub fn Guests.show_out(edit self, edit tx: Tx, guest: GuestId) {

@@ -8,3 +8,17 @@ test "an outbox that fills up says so, and takes no more news until it's sent" {
   guests.announce(edit tx, "more")
   expect guests.take_outbox(guest) == Outbox { text: "more\n" }
 }
+
+test "long news keeps its place, but a guest who hasn't read it misses any more" {
+  var guests = Guests(), tx = Tx.for_test()
+  guest = guests.add()
+  long = "x".repeat(max_outbox_size + each(0, 1))
+  for short in ["before", "after"] {
+    guests.announce(edit tx, short)
+    guests.announce_at_length(edit tx, Frozen.of(long))
+  }
+
+  outbox = guests.take_outbox(guest)
+  expect outbox.earlier.map(text => text.value).join("") + outbox.text
+    == "before\n{long}\nafter\nYou fell behind, and missed some news.\n"
+}

@@ -58,6 +58,7 @@ fn empty_allowance() -> Bucket {
 // Returns false if that was the last that the guest will be sent.
 fn send_outbox(edit connection: listener.Connection, guest: GuestId) -> Bool {
   outbox = shared_state.change(Shared, (state, _) => state.guests.take_outbox(guest))
+  for text in outbox.earlier { connection.send(text.value) }
   connection.send(outbox.text)
   connection.mark_idle()
   not outbox.is_last

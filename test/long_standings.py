@@ -1,0 +1,59 @@
+#!/usr/bin/env python3
+"""Latecomers make the standings longer than an outbox, and everyone still gets them."""
+import itertools
+import os
+import re
+import socket
+import subprocess
+import time
+
+CALLERS = 100
+PORT = int(os.environ["PORT"])
+
+
+class Client:
+    def __init__(self):
+        self.socket = socket.create_connection(("127.0.0.1", PORT), timeout=30)
+        self.lines = self.socket.makefile()
+
+    def ask(self, command):
+        """Returns all that arrives up to the end of the reply, which a bad command marks."""
+        self.socket.sendall(f"{command}\nover\n".encode())
+        is_reply = lambda line: not line.startswith("? That isn't a command.")
+        return "".join(itertools.takewhile(is_reply, self.lines))
+
+
+def play():
+    packers = [Client() for _ in range(6)]
+    for number, packer in enumerate(packers, 1):
+        packer.ask(f"join p{number} {3 * number}")
+    assert "6 rounds of 200 steps." in packers[0].ask("shift 200")
+
+    callers = [Client() for _ in range(CALLERS)]
+    names, deadline = itertools.count(), time.monotonic() + 180
+    while len(packers[0].ask("score").partition("SHIFT: ")[2]) < 80_000:
+        assert time.monotonic() < deadline, "the latecomers find nothing to snatch"
+        boards = [packer.ask("board") for packer in packers]
+        if hope := re.search(r"! (#\d\d).*passing station (\d+)", boards[-1]):
+            for caller in callers:
+                caller.ask(f"join latecomer{next(names):07} {hope[2]}\ntake {hope[1]}\nreturn\nleave")
+
+    everyone = packers + callers
+    for client in everyone:
+        client.ask("help")
+    for packer in packers[1:]:
+        packer.ask("leave")
+    standings = packers[0].ask("leave").partition("SHIFT OVER\n")[2]
+    assert len(standings) > 64 << 10, standings
+    for client in everyone[1:]:
+        assert client.ask("score").endswith(f"SHIFT OVER\n{standings}" * 2)
+
+
+# With this seed, an only hope soon passes a free station.
+arguments = ["--listen", f"127.0.0.1:{PORT}", "--stations", "19", "--seed", "3"]
+server = subprocess.Popen([os.environ["PROGRAM"], *arguments], stdout=subprocess.PIPE)
+try:
+    assert server.stdout.readline().startswith(b"listening on")
+    play()
+finally:
+    server.kill()
