@@ -7,7 +7,9 @@ import ./board_view
 import ./command { Command, Move }
 import ./guests { Guests }
 import ./kitchen { Kitchen }
-import ./line { GuestId, Line, Packer, Refusal, Station, StationCount, reach, reach_end }
+import ./line {
+  GuestId, Line, Packer, Refusal, Station, StationCount, has_rotated, reach, reach_end,
+}
 import ./shift { RoundLength, Shift }
 import ./shift_view
 import ./station_view { Alert }
@@ -58,8 +60,31 @@ pub fn drive_belt() {
   }
 }
 
+// Whether a round is on its last step, with more rounds to follow.
+spec fn Game.is_about_to_rotate(self) -> Bool {
+  @shift is some(shift) and shift.bell_in == 1 and shift.round < shift.rounds
+}
+
+spec fn rotates_on_time(before: Game, after: Line) -> Bool {
+  if before.is_about_to_rotate() {
+    has_rotated(before.line.stations, after.stations, before.line.taken_stations())
+  } else {
+    after.stations == before.line.stations
+  }
+}
+
 fn Game.step(edit self, edit tx: Tx) {
+  claim if (old @line).is_staffed() { rotates_on_time(old self, @line) }
+
   if not @line.is_staffed() { return }
+  @move_belt(edit tx)
+  @ring_bell_if_due(edit tx)
+}
+
+fn Game.move_belt(edit self, edit tx: Tx) {
+  claim @line.stations == old @line.stations
+  claim @is_about_to_rotate() == (old self).is_about_to_rotate()
+
   speed = @line.speed
   @note_spares()
   @line.step(@kitchen.make_chocolate())
@@ -76,7 +101,6 @@ fn Game.step(edit self, edit tx: Tx) {
   }
 
   @send_new_alerts(edit tx)
-  @ring_bell_if_due(edit tx)
 }
 
 // Notes each only hope that the coming step will carry out of someone else's reach.
@@ -93,6 +117,8 @@ fn Game.note_spares(edit self) {
 }
 
 fn Game.ring_bell_if_due(edit self, edit tx: Tx) {
+  claim rotates_on_time(old self, @line)
+
   edit shift = @shift else return
   bell = shift.step() else return
   if bell is :last { return @end_shift(edit tx) }

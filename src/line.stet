@@ -213,6 +213,13 @@ pub fn Line.leave(edit self, at: Size) {
 
 // The stations that have a packer, starting at the kitchen.
 pub fn Line.taken_stations(self) -> List<Size> {
+  claim result == range_list(0, @stations.size).filter(at => @stations[at].packer is not none)
+  claim every at in result { at < @stations.size and @stations[at].packer is not none }
+  claim every at, station in @stations { station.packer is none or result.has(at) }
+  claim every later, at in result {
+    every earlier in 0..later { result[earlier] < at }
+  }
+
   var taken = List<Size>()
   for at, station in @stations {
     if station.packer is not none { taken.push(at) }
@@ -221,11 +228,61 @@ pub fn Line.taken_stations(self) -> List<Size> {
   taken
 }
 
+// Whether each taken station has what the next one had, the last has what the first had, and the
+// free ones are as they were.
+pub spec fn has_rotated(before: [Station], after: [Station], taken: [Size]) -> Bool {
+  after.size == before.size
+    and (every rank, at in taken {
+      after.get(at) == before.get(taken.get(rank + 1) else taken[0])
+    })
+    and every at, station in before { station.packer is not none or after[at] == station }
+}
+
 // Moves each packer, with their hand and box, to the next taken station toward the kitchen. The
 // nearest one trades places with each of the others in turn, and so ends up farthest along.
 pub fn Line.rotate(edit self) {
+  require @is_staffed()
+  claim has_rotated(old @stations, @stations, (old self).taken_stations())
+  claim identical(self, Line { ..old self, stations: @stations })
+
+  // Nobody is parted from their hand, box or order.
+  claim is_permutation(@stations, old @stations)
+
   taken = @taken_stations()
-  for i in 1..taken.size { @stations.swap(taken[i - 1], taken[i]) }
+  for i in 1..taken.size {
+    invariant is_permutation(@stations, old @stations)
+    invariant @stations[taken[i - 1]] == (old @stations)[taken[0]]
+    invariant every rank, at in taken {
+      if rank != i - 1 {
+        @stations[at] == (old @stations)[taken[rank + Int(rank < i)]]
+      }
+    }
+
+    invariant every at, station in old @stations { taken.has(at) or @stations[at] == station }
+
+    @stations.swap(taken[i - 1], taken[i])
+  }
+}
+
+// With as many rounds as packers, each of them has a round at each taken station.
+pub proof fn everyone_gets_a_turn(rounds: [List<Station>], taken: [Size], from: Size, to: Size) {
+  require rounds.size == taken.size, from < taken.size, to < taken.size
+  require every round in 1..rounds.size { has_rotated(rounds[round - 1], rounds[round], taken) }
+  claim any stations in rounds { stations.get(taken[to]) == rounds[0].get(taken[from]) }
+
+  place_after_bells(rounds, taken, to, if to <= from { from - to } else { from - to + taken.size })
+}
+
+proof fn place_after_bells(rounds: [List<Station>], taken: [Size], to: Size, bells: Size) {
+  require rounds.size == taken.size, to < taken.size, bells < rounds.size
+  require every round in 1..rounds.size { has_rotated(rounds[round - 1], rounds[round], taken) }
+  claim rounds[bells].get(taken[to])
+    == rounds[0].get(taken.get(to + bells) else taken[to + bells - taken.size])
+  decreases bells
+
+  if bells > 0 {
+    place_after_bells(rounds, taken, if to + 1 < taken.size { to + 1 } else { 0 }, bells - 1)
+  }
 }
 
 // The name of the packer at a station that has one.
