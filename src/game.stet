@@ -10,6 +10,7 @@ import ./kitchen { Kitchen }
 import ./line {
   GuestId, Line, Packer, Refusal, Station, StationCount, has_rotated, reach, reach_end,
 }
+import ./scores { key_of }
 import ./shift { RoundLength, Shift }
 import ./shift_view
 import ./station_view { Alert }
@@ -75,6 +76,7 @@ spec fn rotates_on_time(before: Game, after: Line) -> Bool {
 
 fn Game.step(edit self, edit tx: Tx) {
   claim if (old @line).is_staffed() { rotates_on_time(old self, @line) }
+  claim every player: Text { gain(old self, self, player) == 0 }
 
   if not @line.is_staffed() { return }
   @move_belt(edit tx)
@@ -84,6 +86,7 @@ fn Game.step(edit self, edit tx: Tx) {
 fn Game.move_belt(edit self, edit tx: Tx) {
   claim @line.stations == old @line.stations
   claim @is_about_to_rotate() == (old self).is_about_to_rotate()
+  claim every player: Text { gain(old self, self, player) == 0 }
 
   speed = @line.speed
   @note_spares()
@@ -118,6 +121,7 @@ fn Game.note_spares(edit self) {
 
 fn Game.ring_bell_if_due(edit self, edit tx: Tx) {
   claim rotates_on_time(old self, @line)
+  claim every player: Text { gain(old self, self, player) == 0 }
 
   edit shift = @shift else return
   bell = shift.step() else return
@@ -184,8 +188,20 @@ spec fn keeps_to_own(before: Line, after: Line, guest: GuestId) -> Bool {
     }
 }
 
+// What a player gained from a change, if it was made in a shift and didn't end it.
+spec fn gain(before: Game, after: Game, player: Text) -> Int {
+  earlier = before.shift else return 0
+  later = after.shift else return 0
+  later.scores.points(player) - earlier.scores.points(player)
+}
+
+spec fn is_at(line: Line, at: Size, player: Text) -> Bool {
+  line.stations.get(at)?.packer is some(packer) and key_of(packer.name) == player
+}
+
 pub fn Game.disconnect(edit self, edit tx: Tx, guest: GuestId) {
   claim keeps_to_own(old @line, @line, guest)
+  claim every player: Text { gain(old self, self, player) == 0 }
 
   if @line.station_of(guest) is some(at) { @leave(edit tx, at) }
   @guests.remove(guest)
@@ -193,6 +209,15 @@ pub fn Game.disconnect(edit self, edit tx: Tx, guest: GuestId) {
 
 pub fn Game.run(edit self, edit tx: Tx, guest: GuestId, request: Command) {
   claim keeps_to_own(old @line, @line, guest)
+  claim if request is not (:ship | :move(:pick_up(_) | :pack(_, _))) {
+    every player: Text { gain(old self, self, player) == 0 }
+  }
+
+  // Nothing that someone else does can lower a player's score.
+  claim every player: Text {
+    gain(old self, self, player) >= 0
+      or ((old @line).station_of(guest) is some(at) and is_at(old @line, at, player))
+  }
 
   match request {
     :join(name, wanted) => @join(edit tx, Packer { guest, name }, wanted)
@@ -237,6 +262,8 @@ fn Game.leave(edit self, edit tx: Tx, at: Size) {
 }
 
 fn Game.move(edit self, edit tx: Tx, guest: GuestId, move: Move) {
+  claim keeps_to_own(old @line, @line, guest)
+
   at = @station_of(guest)
 
   // A move can be refused partway, so the line and its board are only replaced once it's made.
@@ -267,8 +294,25 @@ fn Game.move(edit self, edit tx: Tx, guest: GuestId, move: Move) {
   @send_new_alerts(edit tx)
 }
 
+// Whether a tray in a packer's reach holds another packer's only hope, and not theirs too.
+spec fn is_snatch(line: Line, board: Board, at: Size, tray: Int) -> Bool {
+  any position, _ in line.belt {
+    line.tray_number(position) == tray
+      and board.hoping_for(position).any(other => other != at)
+      and not board.hoping_for(position).has(at)
+  }
+}
+
 // Taking someone else's only hope is allowed, but everyone hears of it.
 fn Game.pick_up(edit self, edit tx: Tx, edit line: Line, at: Size, tray: Int) {
+  claim every player: Text {
+    if succeeds and old @shift is some(shift) {
+      gain(old self, self, player)
+        == Int(shift.scores.is_owed(player, tray, line.name_at(at)))
+          - 2 * Int(is_at(line, at, player) and is_snatch(line, @board, at, tray))
+    }
+  }
+
   position = line.pick_up(at, tray)
   name = line.name_at(at)
   news = "* {name} takes {view.tray_label(line, position)}"
@@ -288,6 +332,17 @@ fn Game.pick_up(edit self, edit tx: Tx, edit line: Line, at: Size, tray: Int) {
 }
 
 fn Game.ship(edit self, edit tx: Tx, guest: GuestId) {
+  claim every player: Text {
+    if @shift is not none and (old @line).station_of(guest) is some(at) {
+      gain(old self, self, player)
+        == if is_at(old @line, at, player) {
+          @line.shipped.count - old @line.shipped.count
+        } else {
+          0
+        }
+    }
+  }
+
   at = @station_of(guest)
   pieces = @line.stations[at].carton.filled_slots()
   @line.ship(at, @kitchen.make_order())

@@ -3,17 +3,24 @@ import shared_state { Table, Visitor }
 
 const snatch_cost = 2
 
-pub data Tally {
-  name: Text,  // as it was last typed
+pub type Tally {
+  pub readonly name: Text,  // as it was last typed
   is_latecomer: Bool,
   has_left: Bool = false,
-  boxes: Size = 0,
-  pieces: Size = 0,  // in those boxes
-  spares: Size = 0,
-  snatches: Size = 0,
+  pub readonly boxes: Size = 0,
+  pub readonly pieces: Size = 0,  // in those boxes
+  pub readonly spares: Size = 0,
+  pub readonly snatches: Size = 0,
 }
+  claim @boxes > 0 or @pieces == 0
 
-pub fn Tally.score(self) -> Int { @pieces + @spares - snatch_cost * @snatches }
+spec fn Tally.points(self) -> Int { @pieces + @spares - 2 * @snatches }
+
+pub fn Tally.score(self) -> Int {
+  claim result == @points()
+
+  @pieces + @spares - snatch_cost * @snatches
+}
 
 fn Tally.is_listed(self) -> Bool {
   not (@is_latecomer and @has_left and @boxes == 0 and @spares == 0 and @snatches == 0)
@@ -27,11 +34,25 @@ pub type Scores {
   tallies: Table<Text, Tally> = Table(),
   pending: Table<Int, List<Spare>> = Table(),  // by tray number, and then oldest first
 }
+  claim every tray: Int {
+    if @pending.get(tray) is some(spares) {
+      every spare in spares { spares.count_of(spare) == 1 }
+    }
+  }
 
 // Names that differ only by case are the same player's.
-fn key_of(name: Str) -> Text { name.lower_ascii() }
+pub fn key_of(name: Str) -> Text { name.lower_ascii() }
+
+pub spec fn Scores.points(self, key: Text) -> Int { @tallies.get(key)?.points() else 0 }
+
+// Whether a player will earn a spare if this taker is the next to take the piece on this tray.
+pub spec fn Scores.is_owed(self, key: Text, tray: Int, taker: Str) -> Bool {
+  @pending.get(tray) is some(spares) and spares.has(Spare { sparer: key, hopeful: key_of(taker) })
+}
 
 pub fn Scores.new(names: [Text]) -> Scores {
+  claim every key: Text { result.points(key) == 0 }
+
   var scores = Scores {}
   for name in names {
     scores.tallies.put(key_of(name), Tally { name, is_latecomer: false })
@@ -46,12 +67,16 @@ pub fn Scores.visit_tables(edit self, edit visitor: Visitor) {
 }
 
 pub fn Scores.join(edit self, name: Str) {
+  claim every player: Text { @points(player) == (old self).points(player) }
+
   edit tally = @tallies.get_or_insert(key_of(name), Tally { name, is_latecomer: true })
   tally.name = name
   tally.has_left = false
 }
 
 pub fn Scores.leave(edit self, name: Str) {
+  claim every player: Text { @points(player) == (old self).points(player) }
+
   key = key_of(name)
   @tallies.at_to_edit(key).has_left = true
 
@@ -78,10 +103,22 @@ pub fn Scores.forget_tray(edit self, tray: Int) { @pending.remove(tray) }
 
 // Settles the spares on a piece that's been taken, and returns the names of those who earned one.
 pub fn Scores.settle(edit self, tray: Int, taker: Str) -> List<Text> {
+  claim every key: Text {
+    @points(key) == (old self).points(key) + Int((old self).is_owed(key, tray, taker))
+  }
+
+  claim not @pending.has(tray)
+
   spares = copy @pending.get(tray) else return []
   @pending.remove(tray)
   var thanked = List<Text>()
-  for spare in spares {
+  for index, spare in spares {
+    invariant every key: Text {
+      @points(key)
+        == (old self).points(key)
+          + spares[..index].count_of(Spare { sparer: key, hopeful: key_of(taker) })
+    }
+
     if spare.hopeful != key_of(taker) { continue }
     edit tally = @tallies.at_to_edit(spare.sparer)
     tally.spares += 1
