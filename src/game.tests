@@ -99,7 +99,19 @@ test "an arriving tray is marked for the packer that it's suggested to, and for 
 }
 
 type Slot = Int where 0 <= it <= 6
-type Action = step | join | leave | ship | look | board | pack(offset: Slot) | move(Move)
+
+type Action =
+  | step
+  | join
+  | leave
+  | ship
+  | look
+  | board
+  | shift
+  | score
+  | pack(offset: Slot)
+  | move(Move)
+
 type Player = Int where 0 <= it <= 2
 
 fn Game.act(edit self, guest: GuestId, action: Action) {
@@ -111,6 +123,8 @@ fn Game.act(edit self, guest: GuestId, action: Action) {
     :ship => :ship
     :look => :look
     :board => :board
+    :shift => :shift(1 + guest)
+    :score => :score
     :pack(offset) => :move(:pack(@line.tray_number(5 * @station_of(guest) + 4 + offset), none))
     :move(move) => :move(move)
   }
@@ -130,6 +144,7 @@ test "whatever players do, nothing panics and the board is up to date" (
     game = draft
     expect game.board == Board(game.line)
     expect game.line.is_staffed() or game.alerts.is_empty()
+    expect game.line.is_staffed() or game.shift is none
   }
 }
 
