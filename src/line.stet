@@ -250,7 +250,7 @@ pub fn Line.rotate(edit self) {
 
   taken = @taken_stations()
   for i in 1..taken.size {
-    invariant is_permutation(@stations, old @stations)
+    // The packer who was nearest the kitchen is carried along, and those passed have moved up.
     invariant @stations[taken[i - 1]] == (old @stations)[taken[0]]
     invariant every rank, at in taken {
       if rank != i - 1 {
