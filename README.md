@@ -37,12 +37,39 @@ You reach five trays, and "gone in" counts steps of the belt. A tray keeps its n
 | `put`, `put 2`, `return`, `eat`, `drop` | box what you hold, put it back on the belt, or be rid of it |
 | `ship` | send off a finished box, which speeds up the belt for everyone |
 | `board` | see what everyone lacks, who should take what, and every only hope |
+| `shift`, `shift 20` | start a match, with rounds of 40 steps, or of 1 to 200 |
+| `score` | see the standings |
 | `say TEXT` | plead with the people upstream |
 | `quiet` | stop arriving trays from interrupting your typing |
 | `leave`, `quit`, `help` | give up your station, hang up, or list the commands |
 
 A piece is someone's *only hope* if they can finish their box from what they have and what's on its
 way, but not without that piece. You can still take it, but everyone will hear that you did.
+
+The board offers one share-out of the belt, and you may find a better one.
+
+## Shifts
+
+A shift is a match, with one round for each packer who's there at its start. Any packer can start
+one, which puts the speed back to 15 and moves no piece. At the bell after each round, everyone
+takes their hand, box and order to the next taken station toward the kitchen, and whoever was
+nearest goes to the farthest.
+
+| Points | For |
+|-|-|
+| +1 | each piece in a box that you ship |
+| +1 | a *spare*: an only hope of someone farther along rides out of your reach, and they're the next to take it |
+| -2 | a *snatch*: you take someone else's only hope that isn't also yours, even if you then return it |
+
+Anyone can type `score`, where "bell in" counts steps and "shipped" counts boxes:
+
+    SHIFT: round 1 of 2, bell in 39
+    1. bob: score 3 (shipped 1, spared 0, snatched 0)
+    2. ann: score 1 (shipped 0, spared 1, snatched 0)
+
+Your score belongs to your name, ignoring case, so you can leave and come back. Latecomers start at
+0, and add no round. The shift ends at the last bell, where nobody moves, or when the last packer
+leaves. Play then goes on unscored, and `score` repeats the final standings until the next shift.
 
 ## What's proved and what's tested
 
@@ -65,19 +92,34 @@ Proved, for every line and order:
   so is that nobody's flood ends another's connection.
 - Shipping shortens the time between steps, up to the top speed. That the belt keeps that time is
   only tested.
+- A step that ends a round, with more to follow, moves each packer to the next taken station, and no
+  other step moves anyone. Each keeps their own hand, box and order, the free stations stay as they
+  were, and no piece is made or lost.
+- A shift's clock calls for a bell after each N steps that it counts, and as many rounds as packers
+  give each packer a round at each taken station. That these add up to equal steps at each station
+  over a whole shift is only tested.
+- A score starts at 0, and is shipped pieces, plus spares, less twice the snatches. Shipping adds
+  the box's pieces to the shipper's score alone. A take costs 2 exactly when it's a snatch, and pays
+  1 to each player whose spare was noted for that taker, once. No other command, step or hang-up
+  changes a score while the shift goes on, and nobody can lower another name's. Noting who let a
+  piece by is only tested.
 
 The proofs about the board stop at what it works out. Working it out is proved to end without a
 panic, unless it runs out of stack, and its search goes just one level down for each slot of a box.
 
 Only tested:
 - What players are told of the board: its words, the "for you" on a tray, and each alert being sent
-  once, to the right packer, after a step, a join, a move, a shipment or a departure.
+  once, to the right packer, after a step, a join, a move, a shipment, a bell or a departure.
 - Which packers are promised a whole box, and with which pieces; what's suggested to the others; and
   which pieces anyone is told to give up.
+- Starting and ending a shift, the thanks, and the standings: who's listed, their order and places,
+  and the counts beside each score. test/long_standings.py has over 1,000 names in them.
 - Every order can be filled, and nothing else that players do causes a panic.
 - Reading commands, joining, leaving, talk, players who act at once, floods, slow readers and
   shutdown. test/play.py plays the built server with 19 packers and 200 onlookers.
 
 The tests also compare the board with a slow model, at all 19 stations and for every size of box.
+Another slow model checks the standings, thanks and bells after every action of 40 shifts.
 
 Checked at run time: a move names a station that the line has, and the line has 1 to 19 of them.
+A shift starts, and packers rotate, only while a station is taken.
