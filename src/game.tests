@@ -274,7 +274,7 @@ test "a shift resets the speed and moves no piece, and its bells leave the speed
 
 test "everyone works each taken station for the same number of steps" {
   taken: List<Size> = each([3], [0, 1], [1, 4, 18], List.filled_by(19, at => at))
-  steps = if taken.size > 2 { each(1, 3) } else { each(1, 2, 200) }
+  steps = each(1, 2, 3, 200)
   var game = Game(Line(List.filled(19, wanting([:coat(:dark)]))), Kitchen(0))
   for at in taken { _ = game.enter(game.guests.add(), "join p{at} {at + 1}") }
   _ = game.enter(0, "shift {steps}")
