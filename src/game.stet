@@ -109,6 +109,7 @@ fn Game.move_belt(edit self, edit tx: Tx) {
 // Notes each only hope that the coming step will carry out of someone else's reach.
 fn Game.note_spares(edit self) {
   claim @is_about_to_rotate() == (old self).is_about_to_rotate()
+  claim every player: Text { gain(old self, self, player) == 0 }
 
   edit shift = @shift else return
   for at in @line.taken_stations() {
