@@ -14,6 +14,9 @@ None.
    steps.
 8. After a bell, everyone has their own hand, box and order, and no piece is made or lost.
 9. My score is exactly my shipped pieces, plus my spares, less twice my snatches.
+10. Every piece that `fill` packs was suggested to me when it was taken.
+11. `fill` never costs me a point.
+12. After `fill`, every piece that was in my box is still in the same slot.
 
 ## Other rules
 - The belt starts full, at 15 steps a minute. Each box adds 2, up to 300.
@@ -34,8 +37,11 @@ None.
 - The board suggests an only hope just to someone whose only hope it is. It then serves whole boxes
   from the kitchen down.
 - Giving up what the board says to give up never leaves a packer unable to finish.
+- `fill` packs only what's in reach, and doesn't wait for a suggested piece that's still on its way.
+- `fill` takes an only hope that you share with someone else, if the board suggests it to you.
 - Someone with no station can read the board, and hears the news and the talk, but can't speak.
 - Starting a shift doesn't put off the step that's already due. The ones after it come at 15.
+- A packer may leave and rejoin at any free station, even during a shift.
 - A round's last step has its arrivals and alerts like any other, and then the bell rings.
 - A box earns all of its pieces for whoever ships it, even those packed earlier or by someone else.
 - Letting one piece by twice earns one spare. A take can be both a snatch and a cause for thanks.
