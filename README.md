@@ -71,6 +71,8 @@ Your score belongs to your name, ignoring case, so you can leave and come back. 
 0, and add no round. The shift ends at the last bell, where nobody moves, or when the last packer
 leaves. Play then goes on unscored, and `score` repeats the final standings until the next shift.
 
+Names have no passwords: anyone can play under an absent player's name, and change that score.
+
 ## What's proved and what's tested
 
 Proved, for every line and order:
