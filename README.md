@@ -32,6 +32,7 @@ You reach five trays, and "gone in" counts steps of the belt. A tray keeps its n
 | Type | To |
 |-|-|
 | `pack 40`, `pack 40 2` | move the piece on tray 40 to your box's first empty slot, or to slot 2 |
+| `fill`, `f` | pack the pieces in reach that the board suggests to you |
 | `swap 1 3` | rearrange your box |
 | `take 40`, `lift 2` | hold a piece from the belt or from your box |
 | `put`, `put 2`, `return`, `eat`, `drop` | box what you hold, put it back on the belt, or be rid of it |
@@ -47,6 +48,12 @@ A piece is someone's *only hope* if they can finish their box from what they hav
 way, but not without that piece. You can still take it, but everyone will hear that you did.
 
 The board offers one share-out of the belt, and you may find a better one.
+
+`fill` follows the board for you, and above it would answer `Packed #38 #39 #40.` It needs an empty
+hand, and puts each piece in your first empty slot, until your box is full or nothing in reach is
+suggested to you. It checks the suggestion again after each piece, so it may not pack just what you
+last saw. Each piece counts as a take, and no step or other command comes between them. Arranging,
+giving up and shipping are left to you.
 
 ## Shifts
 

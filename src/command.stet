@@ -9,6 +9,7 @@ pub type Command =
   | look
   | board
   | move(Move)
+  | fill
   | ship
   | shift(RoundLength)
   | score
@@ -51,6 +52,7 @@ pub fn parse(input: [u8]) -> Command {
     ["eat"] => :move(:eat(none))
     ["eat", slot] => :move(:eat(parse_ordinal(slot)))
     ["drop"] => :move(:drop)
+    ["fill" | "f"] => :fill
     ["ship"] => :ship
     ["shift"] => :shift(default_round_length)
     ["shift", steps] => :shift(RoundLength.of(parse_number(steps)) else fail Mistake.bad_number)

@@ -45,3 +45,9 @@ test "a round has 1 to 200 steps, and 40 by default" {
   expect parse("shift 1") == :shift(1) and parse("SHIFT 200") == :shift(200)
   expect parse("shift {each("0", "201", "-1", "x", "99999999999999999999")}") fails :bad_number
 }
+
+test "fill has a short form, and takes nothing after it" {
+  word = each("fill", "f", "FILL")
+  expect parse(word) == :fill
+  expect parse("{word} 38") fails :unknown_command
+}

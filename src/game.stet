@@ -9,6 +9,7 @@ import ./guests { Guests }
 import ./kitchen { Kitchen }
 import ./line {
   GuestId, Line, Packer, Refusal, Station, StationCount, has_rotated, reach, reach_end,
+  station_reaching,
 }
 import ./scores { key_of }
 import ./shift { RoundLength, Shift }
@@ -212,7 +213,7 @@ pub fn Game.disconnect(edit self, edit tx: Tx, guest: GuestId) {
 
 pub fn Game.run(edit self, edit tx: Tx, guest: GuestId, request: Command) {
   claim keeps_to_own(old @line, @line, guest)
-  claim if request is not (:ship | :move(:pick_up(_) | :pack(_, _))) {
+  claim if request is not (:ship | :fill | :move(:pick_up(_) | :pack(_, _))) {
     every player: Text { gain(old self, self, player) == 0 }
   }
 
@@ -228,6 +229,7 @@ pub fn Game.run(edit self, edit tx: Tx, guest: GuestId, request: Command) {
     :look => @look(edit tx, guest)
     :board => @guests.tell(edit tx, guest, board_view.whole(@line, @board))
     :move(move) => @move(edit tx, guest, move)
+    :fill => @fill(edit tx, guest)
     :ship => @ship(edit tx, guest)
     :shift(round_length) => @start_shift(edit tx, @station_of(guest), round_length)
     :score => @guests.tell(edit tx, guest, @standings())
@@ -295,6 +297,33 @@ fn Game.move(edit self, edit tx: Tx, guest: GuestId, move: Move) {
   @board = Board(@line)
   @guests.tell(edit tx, guest, station_view.bench(@line, @board, at))
   @send_new_alerts(edit tx)
+}
+
+// Each piece that's packed can change what the board suggests next.
+fn Game.fill(edit self, edit tx: Tx, guest: GuestId) {
+  at = @station_of(guest)
+  if @line.stations[at].hand is not none { fail Refusal.hand_full }
+
+  var labels = List<Text>()
+  while @next_to_pack(at) is some(position) {
+    var line = @line
+    @pick_up(edit tx, edit line, at, line.tray_number(position))
+    line.put(at, none)
+    @line = line
+    @board = Board(@line)
+    labels.push(view.tray_label(@line, position))
+  }
+
+  if labels.is_empty() { fail Refusal.nothing_to_pack }
+  @guests.tell(edit tx, guest, "Packed {labels.join(" ")}.")
+  @guests.tell(edit tx, guest, station_view.bench(@line, @board, at))
+  @send_new_alerts(edit tx)
+}
+
+// The position of the first suggested piece that a packer can reach, if their box has room for it.
+fn Game.next_to_pack(self, at: Size) -> Size? {
+  if @line.stations[at].carton.empty_slots() == 0 { return none }
+  @board.suggestions(at).first_where(position => station_reaching(position) == at)
 }
 
 // Whether a tray in a packer's reach holds another packer's only hope, and not theirs too.

@@ -41,6 +41,7 @@ pub type Refusal =
   | no_such_slot
   | slot_empty
   | carton_full
+  | nothing_to_pack
   | not_ready
   | shift_under_way
 

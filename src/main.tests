@@ -246,9 +246,9 @@ test "packers who follow the board at the same time all ship boxes" with scenari
   })
 }
 
-// Ann has joined, and then Bob. #36 is about to leave her reach, and is his only hope.
-fn with_ann_and_bob(scenario: fn()) {
-  scenarios.run(main, settings: ["--listen", "127.0.0.1:8090", "--seed", "57"], () => {
+// Ann has joined, and then Bob. With seed 57, #36 is his only hope, and about to leave her reach.
+fn with_ann_and_bob(seed: Int = 57, scenario: fn()) {
+  scenarios.run(main, settings: ["--listen", "127.0.0.1:8090", "--seed", "{seed}"], () => {
     for name in ["ann", "bob"] { _ = send(name, "join {name}") }
     for name in ["ann", "onlooker"] { _ = receive(name) }
     scenario()
@@ -403,5 +403,102 @@ test "packers who ask for a shift at once start just one, and all hear which" wi
       expect heard.count("starts a shift") == 1
       expect heard.contains("* p{first} starts a shift: 3 rounds of {first + 10} steps.\n")
     }
+  })
+}
+
+const nothing_to_pack = "? There's nothing to pack.\n"
+
+const anns_filled_box = """
+  Box: 1[white toffee round] 2[milk toffee star] 3[milk mint square] 4[ ]
+    1 slot to fill; lacks 1 milk, 1 round; slots 1 and 2 match in filling
+  Suggested: wait (the rest isn't on its way yet)
+
+  """
+
+test "fill packs what's suggested, and then has nothing to pack" with scenarios {
+  with_ann_and_bob(() => {
+    expect send("ann", "help").contains("\nfill (f) ")
+    expect send("ann", "fill") == "Packed #38 #39 #40.\n{anns_filled_box}"
+    expect send("ann", "fill") == nothing_to_pack
+  })
+}
+
+test "fill packs around a piece that's already in the box" with scenarios {
+  with_ann_and_bob(() => {
+    _ = send("ann", "pack 39 2")
+    expect send("ann", "f") == "Packed #38 #40.\n{anns_filled_box}"
+  })
+}
+
+test "fill needs a station and an empty hand" with scenarios {
+  with_ann_and_bob(() => {
+    expect send("onlooker", "fill") == "? You need a station first. Type `join NAME`.\n"
+    expect send("ann", "fill 38") == "? That isn't a command. Try `help`.\n"
+    _ = send("ann", "take 37")
+    expect send("ann", "fill") == "? Your hand is full.\n"
+    expect send("ann", "return").contains("Box: 1[ ] 2[ ] 3[ ] 4[ ]\n")
+    expect send("ann", "fill").starts_with("Packed #38 #39 #40.\n")
+  })
+}
+
+test "fill stops at a full box, even if more is suggested" with scenarios {
+  with_ann_and_bob(() => {
+    for tray in 36..=38 { _ = send("ann", "pack {tray}") }
+    expect send("ann", "fill").starts_with("""
+      Packed #39.
+      Box: 1[dark toffee round] 2[dark mint heart] 3[white toffee round] 4[milk toffee star]
+
+      """)
+    expect send("ann", "look").contains("#40 milk mint square     gone in 5  <- for you")
+    expect send("ann", "fill") == nothing_to_pack
+  })
+}
+
+test "a piece that fill packs earns its spare, and the thanks come first" with scenarios {
+  with_ann_and_bob(() => {
+    _ = send("ann", "shift")
+    wait(step)
+    for name in ["ann", "bob", "onlooker"] { _ = receive(name) }
+    thanks = "* bob takes #36, with thanks to ann.\n"
+    expect send("bob", "fill") == thanks + """
+      Packed #33 #35 #36.
+      Box: 1[dark cherry square] 2[milk toffee round] 3[dark toffee round]
+        slots 2 and 3 match in filling
+      Suggested: arrange what's at hand (enough to finish)
+
+      """
+    for name in ["ann", "onlooker"] { expect receive(name) == thanks }
+    expect send("bob", "score").ends_with("""
+      1. ann: score 1 (shipped 0, spared 1, snatched 0)
+      2. bob: score 0 (shipped 0, spared 0, snatched 0)
+
+      """)
+  })
+}
+
+test "fill leaves a piece that becomes a neighbor's only hope partway through" with scenarios {
+  with_ann_and_bob(seed: 153, () => {
+    expect send("ann", "shift\nlook").contains("Suggested: pack #36 #37 #38 #40 (")
+    reply = send("ann", "fill")
+    expect reply.starts_with("Packed #36 #37 #40.\nBox: ")
+    expect reply.ends_with("""
+      Suggested: wait (the rest is spoken for)
+      ! #38 milk mint heart, in your reach, is bob's only hope.
+
+      """)
+    expect send("ann", "score").ends_with(both_at_zero)
+  })
+}
+
+test "fill doesn't ship the box that it finishes" with scenarios {
+  with_ann_and_bob(seed: 123, () => {
+    _ = send("ann", "shift")
+    reply = send("ann", "fill")
+    expect reply.starts_with("Packed #36 #37 #38 #39.\nBox: ")
+    expect reply.ends_with("  Ready! Type `ship`.\n")
+    expect send("ann", "board").starts_with("THE BOARD: 0 boxes shipped, 15 steps a minute\n")
+    expect send("ann", "score").ends_with(both_at_zero)
+    expect send("ann", "ship").contains("The belt is up to 17 steps a minute.")
+    expect send("ann", "score").contains("1. ann: score 4 ")
   })
 }

@@ -13,6 +13,7 @@ pub const help = """
   look (l, or Enter)   see your station
   board (b)            see what everyone lacks, and who should take what
   pack TRAY [SLOT] (p) move a piece from the belt to your box, as in `p 42`
+  fill (f)             pack the pieces in reach that the board suggests to you
   take TRAY (t)        pick a piece off the belt; your hand holds one
   put [SLOT]           put it in your box, in exchange for whatever was there
   return (r)           put it on an empty tray, for someone farther along
@@ -50,6 +51,7 @@ pub table refusal(kind: Refusal) -> Str {
   :no_such_slot    => "Your box doesn't have that slot."
   :slot_empty      => "That slot is empty."
   :carton_full     => "Your box is full. Name a slot to exchange with."
+  :nothing_to_pack => "There's nothing to pack."
   :not_ready       => "Your box doesn't meet its order yet. `look` says why."
   :shift_under_way => "A shift is already under way."
 }
