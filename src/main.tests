@@ -502,3 +502,19 @@ test "fill doesn't ship the box that it finishes" with scenarios {
     expect send("ann", "score").contains("1. ann: score 4 ")
   })
 }
+
+test "a neighbor who acts at the same time comes before a fill or after it" with scenarios {
+  with_ann_and_bob(seed: 153, () => {
+    wait(1s)  // Bob saves up enough for two lines at once.
+    inputs = [("ann", "fill"), ("bob", "fill\nleave")]
+    replies = simulate(only: [], () => tasks.map(inputs, ((name, input)) => send(name, input)))
+    heard = replies[0] + receive("ann")
+    departure = "* bob leaves station 2.\n"
+    if heard.starts_with(departure) {
+      expect heard.starts_with("{departure}Packed #36 #37 #38 #40.\n")
+    } else {
+      expect heard.starts_with("Packed #36 #37 #40.\n")
+      expect heard.ends_with("is bob's only hope.\n{departure}")
+    }
+  })
+}
