@@ -112,6 +112,10 @@ Proved, for every line and order:
   1 to each player whose spare was noted for that taker, once. No other command, step or hang-up
   changes a score while the shift goes on, and nobody can lower another name's. Noting who let a
   piece by is only tested.
+- Each piece that `fill` takes is suggested to you at that moment. It lowers nobody's score, and
+  every piece that was in a box stays in its slot. Unless it's refused, it goes on until your box is
+  full or nothing in reach is suggested to you. When it's refused, the order of its pieces, the
+  slots that they go to and what it says are only tested.
 
 The proofs about the board stop at what it works out. Working it out is proved to end without a
 panic, unless it runs out of stack, and its search goes just one level down for each slot of a box.
@@ -128,7 +132,8 @@ Only tested:
   shutdown. test/play.py plays the built server with 19 packers and 200 onlookers.
 
 The tests also compare the board with a slow model, at all 19 stations and for every size of box.
-Another slow model checks the standings, thanks and bells after every action of 40 shifts.
+Another slow model checks the standings, thanks and bells after every action of 40 shifts. A third
+checks `fill`, and all that anyone hears of it, against a packer who looks before each `pack`.
 
 Checked at run time: a move names a station that the line has, and the line has 1 to 19 of them.
 A shift starts, and packers rotate, only while a station is taken.

@@ -25,6 +25,18 @@ pub type Board {
   pub readonly rows: List<Row>,            // one for each packer, starting at the kitchen
   pub readonly suggested_to: List<Size?>,  // the one station, if any, for each belt position
 }
+  claim gives_hopes_to_the_hopeful(@rows, @suggested_to)
+
+// Whether each only hope in these rows is suggested to a packer whose only hope it is.
+spec fn gives_hopes_to_the_hopeful(rows: [Row], suggested_to: [Size?]) -> Bool {
+  every row in rows {
+    every position, taker in suggested_to {
+      if row.hopes.has(position) {
+        any other in rows { taker == some(other.at) and other.hopes.has(position) }
+      }
+    }
+  }
+}
 
 // The trays that aren't yet past a station.
 spec fn coming_to(line: Line, at: Size) -> [Chocolate?] { line.belt.first_items(reach * (at + 2)) }
@@ -112,6 +124,7 @@ pub fn Board.new(line: Line) -> Board {
     proof promises_last(before, board, line)
   }
 
+  proof the_rows_show_who_hopes(line, rows, board)
   board.rows = rows
   board
 }

@@ -217,6 +217,10 @@ pub fn Game.run(edit self, edit tx: Tx, guest: GuestId, request: Command) {
     every player: Text { gain(old self, self, player) == 0 }
   }
 
+  claim if request is :fill {
+    every player: Text { gain(old self, self, player) >= 0 }
+  }
+
   // Nothing that someone else does can lower a player's score.
   claim every player: Text {
     gain(old self, self, player) >= 0
@@ -299,13 +303,44 @@ fn Game.move(edit self, edit tx: Tx, guest: GuestId, move: Move) {
   @send_new_alerts(edit tx)
 }
 
+// Whether every piece that was in a box is still in the same slot.
+spec fn keeps_boxed_pieces(before: Line, after: Line) -> Bool {
+  every at, station in before.stations {
+    every slot, piece in station.carton.slots {
+      piece is none
+        or (after.stations.get(at) is some(later) and later.carton.slots.get(slot) == some(piece))
+    }
+  }
+}
+
 // Each piece that's packed can change what the board suggests next.
 fn Game.fill(edit self, edit tx: Tx, guest: GuestId) {
+  claim keeps_to_own(old @line, @line, guest)
+  claim keeps_boxed_pieces(old @line, @line)
+  claim every player: Text { gain(old self, self, player) >= 0 }
+
+  // Each piece is suggested to this packer at the moment that it's taken.
+  claim before Line.pick_up(line, at, tray) {
+    line.station_of(guest) == some(at)
+      and any position in Board(line).suggestions(at) { line.tray_number(position) == tray }
+  }
+
+  // It leaves nothing in the hand, and doesn't stop early.
+  claim if succeeds and (old @line).station_of(guest) is some(at) {
+    @line.stations[at].hand is none
+      and (@line.stations[at].carton.empty_slots() == 0
+        or every position in @board.suggestions(at) { position / reach != at + 1 })
+  }
+
   at = @station_of(guest)
   if @line.stations[at].hand is not none { fail Refusal.hand_full }
 
   var labels = List<Text>()
   while @next_to_pack(at) is some(position) {
+    invariant (@shift is none) == (old @shift is none)
+    invariant every player: Text { gain(old self, self, player) >= 0 }
+
+    proof a_suggestion_is_no_snatch(self, at, position)
     var line = @line
     @pick_up(edit tx, edit line, at, line.tray_number(position))
     line.put(at, none)
@@ -333,6 +368,11 @@ spec fn is_snatch(line: Line, board: Board, at: Size, tray: Int) -> Bool {
       and board.hoping_for(position).any(other => other != at)
       and not board.hoping_for(position).has(at)
   }
+}
+
+proof fn a_suggestion_is_no_snatch(game: Game, at: Size, position: Size) {
+  require position < game.line.belt.size, game.board.suggestions(at).has(position)
+  claim not is_snatch(game.line, game.board, at, game.line.tray_number(position))
 }
 
 // Taking someone else's only hope is allowed, but everyone hears of it.

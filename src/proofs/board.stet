@@ -124,6 +124,27 @@ proof fn hopes_go_to_the_hopeful(line: Line, rows: [Row], board: Board) {
   }
 }
 
+proof fn the_rows_show_who_hopes(line: Line, rows: [Row], board: Board) {
+  require every row in rows { is_true(row, line) }
+  require every at: Size { rows.count(row => row.at == at) == Int(has_packer(line, at)) }
+  require every at: Size {
+    every position, taker in board.suggested_to {
+      if hopes_for(line, at, position) { taker is some(other) and hopes_for(line, other, position) }
+    }
+  }
+
+  claim gives_hopes_to_the_hopeful(rows, board.suggested_to)
+
+  // Whoever a piece is suggested to has a row of their own.
+  prove every at: Size {
+    if has_packer(line, at) {
+      any row in rows { row.at == at }
+    }
+  } by {
+    count_range(rows, row => row.at == at)
+  }
+}
+
 // Suggesting more pieces takes nothing from a packer who had enough.
 proof fn promises_last(before: Board, after: Board, line: Line) {
   require keeps_suggestions(before, after)
