@@ -164,7 +164,6 @@ pub proof fn only_hopes_are_real_and_none_is_missed(
   require board == Board(line)
   claim board.hoping_for(position).has(at) == hopes_for(line, at, position)
 
-  count_range(board.rows, row => row.at == at)
   prove board.hoping_for(position).has(at)
     == any row in board.rows { row.at == at and row.hopes.has(position) }
 }

@@ -337,8 +337,9 @@ fn Game.fill(edit self, edit tx: Tx, guest: GuestId) {
 
   var labels = List<Text>()
   while @next_to_pack(at) is some(position) {
-    invariant (@shift is none) == (old @shift is none)
+    // Only a snatch lowers a score, and following a fresh suggestion is never one.
     invariant every player: Text { gain(old self, self, player) >= 0 }
+    invariant (@shift is none) == (old @shift is none)
 
     proof a_suggestion_is_no_snatch(self, at, position)
     var line = @line
