@@ -6,6 +6,7 @@ import re
 import socket
 import subprocess
 import time
+from concurrent.futures import ThreadPoolExecutor
 
 STATIONS = 19
 ONLOOKERS = 200
@@ -69,6 +70,17 @@ def take_turn(packer):
     return False
 
 
+def fill(packer):
+    """Fills an empty box, and returns the trays that were packed."""
+    reply = packer.ask("fill")
+    if "? There's nothing to pack." in reply:
+        return []
+    trays = re.search(r"Packed (.*)\.", reply)[1].split()
+    slots = re.findall(r"(\d)\[\w", reply)
+    assert list(map(int, slots)) == list(range(1, len(trays) + 1)), reply
+    return trays
+
+
 def check_board(board):
     suggested = re.findall(r"#\d\d", " ".join(re.findall(r"Suggested: .*", board)))
     assert len(suggested) == len(set(suggested)), board
@@ -82,6 +94,11 @@ def play():
         assert f"p{number} steps up to station {number}." in packer.ask(f"join p{number}")
     onlookers = [Client() for _ in range(ONLOOKERS)]
     assert "Every station is taken" in onlookers[0].ask("join late")
+
+    with ThreadPoolExecutor(STATIONS) as pool:
+        packed = [tray for trays in pool.map(fill, packers) for tray in trays]
+    assert len(packed) == len(set(packed)) >= STATIONS, packed
+    assert f" 0 held + {len(packed)} boxed " in onlookers[0].ask("board")
 
     boxes, deadline = 0, time.monotonic() + 180
     while boxes < 2:
