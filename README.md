@@ -114,8 +114,8 @@ Proved, for every line and order:
   piece by is only tested.
 - Each piece that `fill` takes is suggested to you at that moment. It lowers nobody's score, and
   every piece that was in a box stays in its slot. Unless it's refused, it goes on until your box is
-  full or nothing in reach is suggested to you. When it's refused, the order of its pieces, the
-  slots that they go to and what it says are only tested.
+  full or nothing in reach is suggested to you. Its refusals, the order of its pieces, the slots
+  that they go to, the spares that they earn and what it says are only tested.
 
 The proofs about the board stop at what it works out. Working it out is proved to end without a
 panic, unless it runs out of stack, and its search goes just one level down for each slot of a box.
