@@ -89,36 +89,35 @@ Proved, for every line and order:
 - Everything that leaves the kitchen is on the belt, held, boxed, eaten or on the floor. That holds
   for each kind of chocolate, and for the totals that the board is given. No command makes a piece.
 - When the board calls a piece your only hope it really is, and it misses none. It finds that you
-  can't finish from what's on its way exactly when that's so. Both are judged by whether any row of
-  the pieces could ship, and not by the board's own search.
+  can't finish from what's on its way exactly when that's so.
 - An only hope is always suggested to a packer whose only hope it is. When the board finds that a
-  suggestion is enough to finish, some row of those pieces and the ones you have could ship.
+  suggestion is enough to finish, you could ship a box from those pieces and the ones you have.
 - The board is never out of date: it's always the one that the line would give now.
 - No two trays show the same number, and the board never suggests one number to two stations. A tray
   keeps its number as it moves, and an empty hand can take any piece in reach by that number.
 - No command or hang-up changes anyone else's hand or box, or a tray outside the player's reach, or
   puts anyone else out of their station. Telling whose connection it came from is only tested, and
   so is that nobody's flood ends another's connection.
-- Shipping shortens the time between steps, up to the top speed. That the belt keeps that time is
-  only tested.
-- A step that ends a round, with more to follow, moves each packer to the next taken station, and no
-  other step moves anyone. Each keeps their own hand, box and order, the free stations stay as they
-  were, and no piece is made or lost.
-- A shift's clock calls for a bell after each N steps that it counts, and as many rounds as packers
-  give each packer a round at each taken station. That these add up to equal steps at each station
-  over a whole shift is only tested.
+- Shipping shortens the time between steps, up to the top speed. By how much, when the belt slows
+  again, and that it keeps time are only tested.
+- At each bell but the last, every packer moves to the next taken station, and the belt's steps move
+  nobody otherwise. Each keeps their own hand, box and order, the free stations stay as they were,
+  and no piece is made or lost.
+- A bell is due each time a shift has counted a round's steps. If nobody joins or leaves, one round
+  for each packer takes everyone to every taken station. That everyone works each of them for the
+  same number of steps over a whole shift is only tested.
 - A score starts at 0, and is shipped pieces, plus spares, less twice the snatches. Shipping adds
-  the box's pieces to the shipper's score alone. A take costs 2 exactly when it's a snatch, and pays
-  1 to each player whose spare was noted for that taker, once. No other command, step or hang-up
-  changes a score while the shift goes on, and nobody can lower another name's. Noting who let a
-  piece by is only tested.
+  the box's pieces to the shipper's score alone. During a shift, only `ship`, `take`, `pack` and
+  `fill` change a score, and nobody can lower another name's. Telling whether two names are the same
+  player's is only tested.
+- When a take is scored, it costs 2 exactly when it's a snatch, and pays 1, once, to each player on
+  record as having let that piece by for the taker. That `take`, `pack` and `fill` score every piece
+  that they take is only tested, and so is keeping that record.
 - Each piece that `fill` takes is suggested to you at that moment. It lowers nobody's score, and
   every piece that was in a box stays in its slot. Unless it's refused, it goes on until your box is
-  full or nothing in reach is suggested to you. Its refusals, the order of its pieces, the slots
-  that they go to, the spares that they earn and what it says are only tested.
-
-The proofs about the board stop at what it works out. Working it out is proved to end without a
-panic, unless it runs out of stack, and its search goes just one level down for each slot of a box.
+  full or nothing in reach is suggested to you. That its pieces end up in your box, in the right
+  order and slots, is only tested, and so are its refusals and what it says.
+- Working out the board always ends, and can't crash unless it runs out of stack.
 
 Only tested:
 - What players are told of the board: its words, the "for you" on a tray, and each alert being sent
@@ -127,7 +126,7 @@ Only tested:
   which pieces anyone is told to give up.
 - Starting and ending a shift, the thanks, and the standings: who's listed, their order and places,
   and the counts beside each score. test/long_standings.py has over 1,000 names in them.
-- Every order can be filled, and nothing else that players do causes a panic.
+- Every order can be filled, and nothing else that players do causes a crash.
 - Reading commands, joining, leaving, talk, players who act at once, floods, slow readers and
   shutdown. test/play.py plays the built server with 19 packers and 200 onlookers.
 
