@@ -36,3 +36,46 @@ Each of these follows the written rules, but could hurt a player. Each begins on
    `pack #36 #37 #39 #40 #41 (enough to finish)`. Her `fill` packs the first four, which makes #41
    bob's only hope. The same reply tells her to `give up the milk cherry square`, which was #37.
    This happened in 11 of about 43,000 random fills.
+
+## 2027-01-08, at 9070455
+
+No bug found. This review looked where the one above didn't, and only at the program as committed.
+
+### What was tried
+- What players are told. Ten games of 18 minutes, on 1 to 19 stations, had 2,306 boxes and 46
+  shifts. A model written for this review checked each packer's arrivals, alerts, news, bells,
+  standings, `look` and `board`, line by line, and found no difference. It didn't judge which pieces
+  were suggested. With 19 packers at top speed, the belt made 298 steps a minute.
+- Following the board from a carelessly packed box, and returning what it says to give up, on 8,000
+  seeds. That gave cases 5 and 6 below.
+- 975 onlookers who stop reading while 17 packers flood `say` during a shift. The bells kept time,
+  and a packer who read 2 KB a second kept their station. Another packer's slowest reply took
+  155 ms. Memory reached 168 MB, and fell to 11 MB once the onlookers were dropped.
+- 72,000 connections that ask to join, start a shift and take a piece, and are then reset, and a
+  hang-up with 20,000 lines waiting. Every station was freed, and memory stayed at 13 MB.
+- A line that's left half typed for two minutes and finished a byte at a time, one that's cut off by
+  a hang-up, telnet's opening bytes, and first lines that resemble HTTP.
+- Pausing the server for 20 seconds in a shift, killing it and restarting on the same port, a port
+  that's in use, bad options, and low limits on open files.
+
+### For the owner to decide
+These also follow the written rules. Each begins on a new server with 8 stations.
+
+5. **The board can tell you to give up the piece that finishes your box.** Seed 4763, with ann alone.
+   She types `pack 40`, `pack 38`, `pack 39` and `take 37`, and is told to `pack #43, give up the milk
+   mint star, give up the milk nut square`. Yet `put 1`, `swap 2 3` and `ship` send off a box with both
+   of those at once, while #43 is still three steps away. This happened on 4 of the 8,000 seeds. It
+   isn't counted as a bug because the board's way also finishes, and README.md says that you may
+   find a better share-out.
+6. **The board's advice can go round in a circle.** This is case 4, taken further. Seed 4814, with
+   ann, bob and cy. bob's `fill` packs the dark toffee heart, and tells him to give it up. After
+   `lift 3` and `return`, it's suggested to him again. Each further `fill`, `lift 3` and `return`
+   does the same.
+7. **A connection that dies silently locks a player out of their own score.** ann joins and starts a
+   shift, and her connection goes quiet without closing, as when a laptop changes networks. From a
+   new one, `join ann` gets `? Someone on the line has that name.` She can't end the old one, which
+   may last until its 15 minutes of silence are up. A default shift for two takes under 6 minutes.
+8. **A passer-by can tie up the match.** Seed 123, with ann and bob. ann types `fill` and `ship`. A
+   third player types `join x`, `shift 200` and `quit`. The speed drops from 17 to 15, and ann's
+   `shift` is refused. That shift has 600 steps, or 40 minutes at that speed, and it ends sooner only
+   if every packer leaves.
