@@ -246,14 +246,18 @@ test "packers who follow the board at the same time all ship boxes" with scenari
   })
 }
 
-// Ann has joined, and then Bob. With seed 57, #36 is his only hope, and about to leave her reach.
-fn with_ann_and_bob(seed: Int = 57, scenario: fn()) {
+// These packers have joined a line of 8 stations, in order, and nobody has anything left to read.
+fn with_packers(names: [Str], seed: Int, scenario: fn()) {
   scenarios.run(main, settings: ["--listen", "127.0.0.1:8090", "--seed", "{seed}"], () => {
-    for name in ["ann", "bob"] { _ = send(name, "join {name}") }
-    for name in ["ann", "onlooker"] { _ = receive(name) }
+    for name in names { _ = send(name, "join {name}") }
+    for name in names { _ = receive(name) }
+    _ = receive("onlooker")
     scenario()
   })
 }
+
+// With seed 57, #36 is Bob's only hope, and about to leave Ann's reach.
+fn with_ann_and_bob(seed: Int = 57, scenario: fn()) { with_packers(["ann", "bob"], seed, scenario) }
 
 const step = 4s
 
@@ -516,5 +520,48 @@ test "a neighbor who acts at the same time comes before a fill or after it" with
       expect heard.starts_with("Packed #36 #37 #40.\n")
       expect heard.ends_with("is bob's only hope.\n{departure}")
     }
+  })
+}
+
+const kept_for_ann = "? That station is kept for ann.\n"
+
+test "a packer whose connection drops in a shift comes back to their box" with scenarios {
+  with_packers(["ann", "bob", "cy"], seed: 123, () => {
+    for input in ["shift", "fill"] { _ = send("ann", input) }
+    close("ann")
+    expect receive("bob").ends_with("* ann leaves station 1.\n")
+    expect send("bob", "board").contains("Free stations: 4 5 6 7 8\n")
+    _ = send("bob", "leave")
+    expect send("bob", "join bob 1") == kept_for_ann
+    expect send("bob", "join bob").contains("STATION 2: bob\n")
+
+    sight = send("ann again", "join ANN")
+    expect sight.contains("STATION 1: ANN\n") and sight.contains("Ready!")
+    _ = send("ann again", "ship")
+    standings = send("ann again", "score")
+    expect standings.contains("ANN: score 4 ") and standings.contains("bob: score 0 ")
+  })
+}
+
+test "bells pass a kept station by, and it's free once the shift ends" with scenarios {
+  with_packers(["ann", "bob", "cy"], seed: 123, () => {
+    for input in ["shift 1", "fill", "leave"] { _ = send("ann", input) }
+    wait(step)
+    expect receive("cy").contains("STATION 2: cy\n") and receive("bob").contains("STATION 3: bob\n")
+    expect send("di", "join di 1").ends_with(kept_for_ann)
+    wait(2 * step)
+    expect receive("di").contains("SHIFT OVER\n")
+    sight = send("di", "join di")
+    expect sight.contains("STATION 1: di\n") and sight.contains("Ready!")
+  })
+}
+
+test "joining elsewhere frees a kept station, and none is kept for a latecomer" with scenarios {
+  with_packers(["ann", "bob", "cy"], seed: 123, () => {
+    for input in ["shift", "fill", "leave", "join ann 5"] { _ = send("ann", input) }
+    sight = send("di", "join di")
+    expect sight.contains("STATION 1: di\n") and sight.contains("Ready!")
+    _ = send("di", "leave")
+    expect send("di", "board").contains("Free stations: 1 4 6 7 8\n")
   })
 }
