@@ -1,5 +1,5 @@
 import random
-import ./carton { Order, Want }
+import ./carton { Carton, Order, Want }
 import ./command
 import ./samples { line_with, wanting }
 
@@ -701,4 +701,99 @@ test "through long games, fill does what reading the suggestion before each pack
   expect replies.lines().count(row => row.starts_with("Packed") and row.count("#") > 1) >= 40
   expect replies.contains("\n! ") and replies.contains("only hope!")
   expect replies.contains("with thanks to") == is_scored
+}
+
+data KeptBox { name: Text, at: Size, carton: Carton }
+
+// The slow model of who may take which station. It's empty between shifts.
+data Roster { starters: List<Text> = [], kept: List<KeptBox> = [] }
+
+fn Roster.free_stations(self, line: Line) -> List<Size> {
+  List
+    .filled_by(line.stations.size, at => Size(at))
+    .filter(at => line.stations[at].packer is none and not @kept.any(box => box.at == at))
+}
+
+// The first line of the reply to a `join`.
+fn Roster.due_reply(self, game: Game, guest: GuestId, name: Str, wanted: Size?) -> Text {
+  if game.line.station_of(guest) is not none { return wording.refusal(:already_joined) }
+  if is_among(name, game.names()) { return wording.refusal(:name_taken) }
+  own = @kept.first_where(box => box.name.equals_no_case_ascii(name))?.at
+  free = @free_stations(game.line)
+  at = wanted else own else free.first() else return wording.refusal(:line_full)
+  if own == at or free.has(at) { return "* {name} steps up to station {at + 1}." }
+  if @kept.first_where(box => box.at == at) is some(box) {
+    return "That station is kept for {box.name}."
+  }
+
+  wording.refusal(if at < game.line.stations.size { :station_taken } else { :no_such_station })
+}
+
+// Makes a guest ask to join, checks the reply, and returns it.
+fn Roster.join(edit self, edit game: Game, guest: GuestId, name: Str, wanted: Size?) -> Text {
+  due = @due_reply(game, guest, name, wanted)
+  _ = game.hear(guest)
+  input = if wanted is some(at) { "join {name} {at + 1}" } else { "join {name}" }
+  reply = game.enter(guest, input) catch Refusal(refusal) {
+    expect wording.refusal(refusal) == due
+    return due
+  }
+
+  expect reply.starts_with(due)
+  @kept.retain(box => not box.name.equals_no_case_ascii(name))
+  due
+}
+
+// `line` is the line just before a guest leaves or hangs up.
+fn Roster.note_departure(edit self, line: Line, guest: GuestId) {
+  at = line.station_of(guest) else return
+  box = KeptBox { name: line.name_at(at), at, carton: line.stations[at].carton }
+  if is_among(box.name, @starters) and box.carton.slots.any(slot => slot is not none) {
+    @kept.push(box)
+  }
+}
+
+test "however packers come and go, each gets the station that the slow model gives them" {
+  seed = each(0..4)
+  var kitchen = Kitchen(seed), rng = random.stream(seed, 1), tx = Tx.for_test()
+  var game = Game(Line(List.filled_by(4, _ => kitchen.make_order())), kitchen)
+  var guests = List.filled_by(6, _ => game.guests.add()), roster = Roster {}, replies = ""
+  names: List<Text> = ["ann", "Ann", "bob", "BOB", "cy", "Cy", "Dee", "eve"]
+  for _ in 0..3000 {
+    actor = rng.below(guests.size)
+    guest = guests[actor]
+    match rng.below(10) {
+      0..=3 => {
+        wanted: Size? = if rng.chance(0.5) { rng.below(5) } else { none }
+        replies.add(roster.join(edit game, guest, names[rng.below(names.size)], wanted))
+      }
+      4 => {
+        roster.note_departure(game.line, guest)
+        game.disconnect(edit tx, guest)
+        guests[actor] = game.guests.add()
+      }
+      5 => {
+        roster.note_departure(game.line, guest)
+        game.act(guest, :leave) catch _ { continue }
+      }
+      6 => {
+        _ = game.enter(guest, "shift {rng.between(1, 4)}") catch _ { continue }
+        roster.starters = game.names()
+      }
+      7 => game.advance()
+      else => game.act(guest, :fill) catch _ { continue }
+    }
+
+    if game.shift is none { roster = Roster {} }
+    for box in roster.kept {
+      station = game.line.stations[box.at]
+      expect station.packer is none and station.carton == box.carton
+    }
+
+    free = roster.free_stations(game.line).map(at => "{at + 1}").join(" ")
+    expect game.enter(guests[actor], "board")
+      .contains("Free stations: {if free == "" { "none" } else { free }}\n")
+  }
+
+  for reply in ["steps up", "is kept for", "Every station"] { expect replies.count(reply) >= 10 }
 }
