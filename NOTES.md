@@ -15,16 +15,19 @@ None.
 8. After a bell, everyone has their own hand, box and order, and no piece is made or lost.
 9. My score is exactly my shipped pieces, plus my spares, less twice my snatches.
 10. Every piece that `fill` packs was suggested to me when it was taken.
-11. `fill` never costs me a point.
+11. `fill` never costs me a point, which means that my score never goes down.
 12. After `fill`, every piece that was in my box is still in the same slot.
+13. While a station is kept for me, no other name can take it, and its box and order don't change.
 
 ## Other rules
 - The belt starts full, at 15 steps a minute. Each box adds 2, up to 300.
 - After each 60 steps with nothing shipped, the belt loses half of the speed that it has gained.
 - The belt rests while no station is taken, and starts again at 15.
-- `join` gives the free station nearest the kitchen, unless the player names one.
+- `join` gives the free station nearest the kitchen, unless the player names one or has one kept.
+- A join that's refused frees no kept station. Nobody is told when a station is kept or freed.
 - A name is up to 16 ASCII letters or digits, and no two packers' names differ only by case.
-- A packer who leaves drops what they hold. Their box and its order stay for the next one.
+- A packer who leaves drops what they hold, even at a station that's then kept. Their box and its
+  order stay for whoever takes the station next.
 - A box is one row of 3 to 6 slots. One piece can count toward two of its requirements.
 - "Two dark pieces" means at least two, and orders say so.
 - A neighbor is any packer farther along, not just the next one.

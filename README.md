@@ -78,6 +78,13 @@ Your score belongs to your name, ignoring case, so you can leave and come back. 
 0, and add no round. The shift ends at the last bell, where nobody moves, or when the last packer
 leaves. Play then goes on unscored, and `score` repeats the final standings until the next shift.
 
+If you were there at the start, and leave or hang up with a piece in your box, your station is kept
+for your name until that name joins again, anywhere, or the shift ends. `join ann` gives ann hers
+back, unless she names another. Meanwhile it isn't free for anyone else, and bells pass it by.
+
+A connection that dies silently can hold its name for up to 15 minutes. Packers can end an unwanted
+shift by all leaving.
+
 Names have no passwords: anyone can play under an absent player's name, and change that score.
 
 ## What's proved and what's tested
@@ -132,7 +139,8 @@ Only tested:
 
 The tests also compare the board with a slow model, at all 19 stations and for every size of box.
 Another slow model checks the standings, thanks and bells after every action of 40 shifts. A third
-checks `fill`, and all that anyone hears of it, against a packer who looks before each `pack`.
+checks `fill`, and all that anyone hears of it, against a packer who looks before each `pack`. A
+fourth checks the reply to each `join`, and which stations are kept, as packers come and go.
 
 Checked at run time: a move names a station that the line has, and the line has 1 to 19 of them.
 A shift starts, and packers rotate, only while a station is taken.

@@ -83,7 +83,7 @@ fn whereabouts(line: Line, position: Size) -> Text {
 fn free_stations(line: Line) -> Text {
   var numbers = List<Text>()
   for at, station in line.stations {
-    if station.packer is none { numbers.push("{at + 1}") }
+    if station.is_free() { numbers.push("{at + 1}") }
   }
 
   "Free stations: {if numbers.is_empty() { "none" } else { numbers.join(" ") }}"

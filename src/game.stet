@@ -8,7 +8,7 @@ import ./command { Command, Move }
 import ./guests { Guests }
 import ./kitchen { Kitchen }
 import ./line {
-  GuestId, Line, Packer, Refusal, Station, StationCount, has_rotated, reach, reach_end,
+  GuestId, Line, Packer, Refusal, Station, StationCount, has_freed, has_rotated, reach, reach_end,
   station_reaching,
 }
 import ./scores { key_of }
@@ -71,7 +71,7 @@ spec fn rotates_on_time(before: Game, after: Line) -> Bool {
   if before.is_about_to_rotate() {
     has_rotated(before.line.stations, after.stations, before.line.taken_stations())
   } else {
-    after.stations == before.line.stations
+    after.stations == before.line.stations or has_freed(before.line.stations, after.stations)
   }
 }
 
@@ -153,6 +153,8 @@ fn Game.start_shift(edit self, edit tx: Tx, at: Size, round_length: RoundLength)
 
 fn Game.end_shift(edit self, edit tx: Tx) {
   shift = @shift.take() else return
+  @line.free_kept_stations()
+  @board = Board(@line)
   standings = Frozen.of(shift_view.final_standings(shift.scores))
   @guests.announce_at_length(edit tx, standings)
   @last_standings = standings
@@ -262,9 +264,11 @@ fn Game.join(edit self, edit tx: Tx, packer: Packer, wanted: Size?) {
 }
 
 fn Game.leave(edit self, edit tx: Tx, at: Size) {
-  @guests.announce(edit tx, "* {@line.name_at(at)} leaves station {at + 1}.")
-  if edit @shift is some(shift) { shift.scores.leave(@line.name_at(at)) }
-  @line.leave(at)
+  name = @line.name_at(at)
+  @guests.announce(edit tx, "* {name} leaves station {at + 1}.")
+  is_starter = @shift is some(shift) and shift.scores.is_starter(name)
+  if edit @shift is some(shift) { shift.scores.leave(name) }
+  @line.leave(at, is_kept: is_starter and @line.stations[at].carton.filled_slots() > 0)
   @board = Board(@line)
   @send_new_alerts(edit tx)
   if not @line.is_staffed() { @end_shift(edit tx) }

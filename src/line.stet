@@ -23,7 +23,19 @@ pub type StationCount = Int where 1 <= it <= 19
 pub type GuestId = Int
 
 pub data Packer { guest: GuestId, name: Text }
-pub data Station { packer: Packer? = none, hand: Chocolate? = none, carton: Carton }
+
+pub data Station {
+  packer: Packer? = none,
+  kept_for: Text? = none,  // the name of a packer who has left it, and may come back
+  hand: Chocolate? = none,
+  carton: Carton,
+}
+
+pub fn Station.is_free(self) -> Bool { @packer is none and @kept_for is none }
+
+fn Station.is_kept_for(self, name: Str) -> Bool {
+  @kept_for is some(owner) and owner.equals_no_case_ascii(name)
+}
 
 // Why the line won't do what a player asked.
 pub type Refusal =
@@ -32,6 +44,7 @@ pub type Refusal =
   | name_taken
   | no_such_station
   | station_taken
+  | station_kept(name: Text)
   | line_full
   | out_of_reach
   | tray_empty
@@ -189,27 +202,46 @@ fn Line.has_name(self, name: Str) -> Bool {
   )
 }
 
-// Puts a packer at the station they want, or else the first free one, and returns it.
+// Puts a packer at the station they want, or else the one that's kept for them, or else the first
+// free one, and returns it.
 pub fn Line.join(edit self, take packer: Packer, wanted: Size?) -> Size {
   if @station_of(packer.guest) is not none { fail Refusal.already_joined }
   if @has_name(packer.name) { fail Refusal.name_taken }
-  first_free = @stations.find_where(station => station.packer is none)
-  at = wanted else first_free else fail Refusal.line_full
+  kept = @stations.find_where(station => station.is_kept_for(packer.name))
+  first_free = @stations.find_where(station => station.is_free())
+  at = wanted else kept else first_free else fail Refusal.line_full
   if at >= @stations.size { fail Refusal.no_such_station }
   if @stations[at].packer is not none { fail Refusal.station_taken }
+  if @stations[at].kept_for is some(owner) and kept != at { fail Refusal.station_kept(owner) }
+
+  if kept is some(own) { @stations[own].kept_for = none }
   @stations[at].packer = packer
   at
 }
 
-// What the packer was holding falls on the floor. Their box stays for whoever comes next.
-pub fn Line.leave(edit self, at: Size) {
+// What the packer was holding falls on the floor. Their box stays for whoever comes next, unless
+// the station is kept for them.
+pub fn Line.leave(edit self, at: Size, is_kept: Bool = false) {
   require at < @stations.size
   claim keeps_to_station(old self, self, at)
 
   if @stations[at].hand.take() is some(piece) { @floor.add(piece) }
 
+  if is_kept { @stations[at].kept_for = @name_at(at) }
   @stations[at].packer = none
   if not @is_staffed() { @reset_speed() }
+}
+
+// Whether no station is kept any longer, and they're otherwise as they were.
+pub spec fn has_freed(before: [Station], after: [Station]) -> Bool {
+  after.size == before.size
+    and every at, station in before { after[at] == Station { ..station, kept_for: none } }
+}
+
+pub fn Line.free_kept_stations(edit self) {
+  claim has_freed(old @stations, @stations)
+
+  for edit station in @stations { station.kept_for = none }
 }
 
 // The stations that have a packer, starting at the kitchen.

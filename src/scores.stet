@@ -85,6 +85,11 @@ pub fn Scores.leave(edit self, name: Str) {
   if not is_sparing and not @tallies.at(key).is_listed() { @tallies.remove(key) }
 }
 
+// Whether this player had a station when the shift began.
+pub fn Scores.is_starter(self, name: Str) -> Bool {
+  @tallies.get(key_of(name)) is some(tally) and not tally.is_latecomer
+}
+
 pub fn Scores.ship(edit self, name: Str, pieces: Size) {
   edit tally = @tallies.at_to_edit(key_of(name))
   tally.boxes += 1

@@ -36,22 +36,23 @@ pub table mistake(kind: Mistake) -> Str {
   :unprintable     => "That has characters that can't be shown."
 }
 
-pub table refusal(kind: Refusal) -> Str {
-  :not_joined      => "You need a station first. Type `join NAME`."
-  :already_joined  => "You have a station. To move, `leave` it first."
-  :name_taken      => "Someone on the line has that name."
-  :no_such_station => "The line isn't that long."
-  :station_taken   => "Someone is at that station."
-  :line_full       => "Every station is taken. You'll hear when someone leaves."
-  :out_of_reach    => "That tray isn't in your reach."
-  :tray_empty      => "That tray is empty."
-  :no_empty_tray   => "There's no empty tray in your reach."
-  :hand_full       => "Your hand is full."
-  :hand_empty      => "You aren't holding anything."
-  :no_such_slot    => "Your box doesn't have that slot."
-  :slot_empty      => "That slot is empty."
-  :carton_full     => "Your box is full. Name a slot to exchange with."
-  :nothing_to_pack => "There's nothing to pack."
-  :not_ready       => "Your box doesn't meet its order yet. `look` says why."
-  :shift_under_way => "A shift is already under way."
+pub table refusal(kind: Refusal) -> Text {
+  :not_joined         => "You need a station first. Type `join NAME`."
+  :already_joined     => "You have a station. To move, `leave` it first."
+  :name_taken         => "Someone on the line has that name."
+  :no_such_station    => "The line isn't that long."
+  :station_taken      => "Someone is at that station."
+  :station_kept(name) => "That station is kept for {name}."
+  :line_full          => "Every station is taken. You'll hear when someone leaves."
+  :out_of_reach       => "That tray isn't in your reach."
+  :tray_empty         => "That tray is empty."
+  :no_empty_tray      => "There's no empty tray in your reach."
+  :hand_full          => "Your hand is full."
+  :hand_empty         => "You aren't holding anything."
+  :no_such_slot       => "Your box doesn't have that slot."
+  :slot_empty         => "That slot is empty."
+  :carton_full        => "Your box is full. Name a slot to exchange with."
+  :nothing_to_pack    => "There's nothing to pack."
+  :not_ready          => "Your box doesn't meet its order yet. `look` says why."
+  :shift_under_way    => "A shift is already under way."
 }
