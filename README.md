@@ -110,6 +110,9 @@ Proved, for every line and order:
 - At each bell but the last, every packer moves to the next taken station, and the belt's steps move
   nobody otherwise. Each keeps their own hand, box and order, the free stations stay as they were,
   and no piece is made or lost.
+- Once a station is kept for you, no other name can take it, and its box and order don't change. It
+  stays kept until your name joins or the shift ends. When a station is kept, and that `join` gives
+  it back, are only tested.
 - A bell is due each time a shift has counted a round's steps. If nobody joins or leaves, one round
   for each packer takes everyone to every taken station. That everyone works each of them for the
   same number of steps over a whole shift is only tested.

@@ -75,7 +75,27 @@ spec fn rotates_on_time(before: Game, after: Line) -> Bool {
   }
 }
 
+// Whether each kept station has the same box and order as before, and is still kept with nobody at
+// it, unless the shift is over or the name that it was kept for is back on the line.
+spec fn honors_kept_stations(before: Line, after: Game) -> Bool {
+  every at, station in before.stations {
+    if station.kept_for is some(owner) {
+      after.line.stations.get(at) is some(later)
+        and later.carton == station.carton
+        and (later.packer is none or is_worked_as(later, owner))
+        and (later.kept_for == station.kept_for
+          or after.shift is none
+          or any other in after.line.stations { is_worked_as(other, owner) })
+    }
+  }
+}
+
+spec fn is_worked_as(station: Station, name: Text) -> Bool {
+  station.packer is some(packer) and name.equals_no_case_ascii(packer.name)
+}
+
 fn Game.step(edit self, edit tx: Tx) {
+  claim honors_kept_stations(old @line, self)
   claim if (old @line).is_staffed() { rotates_on_time(old self, @line) }
   claim every player: Text { gain(old self, self, player) == 0 }
 
@@ -207,6 +227,7 @@ spec fn is_at(line: Line, at: Size, player: Text) -> Bool {
 
 pub fn Game.disconnect(edit self, edit tx: Tx, guest: GuestId) {
   claim keeps_to_own(old @line, @line, guest)
+  claim honors_kept_stations(old @line, self)
   claim every player: Text { gain(old self, self, player) == 0 }
 
   if @line.station_of(guest) is some(at) { @leave(edit tx, at) }
@@ -215,6 +236,7 @@ pub fn Game.disconnect(edit self, edit tx: Tx, guest: GuestId) {
 
 pub fn Game.run(edit self, edit tx: Tx, guest: GuestId, request: Command) {
   claim keeps_to_own(old @line, @line, guest)
+  claim honors_kept_stations(old @line, self)
   claim if request is not (:ship | :fill | :move(:pick_up(_) | :pack(_, _))) {
     every player: Text { gain(old self, self, player) == 0 }
   }

@@ -101,6 +101,7 @@ pub type Line {
 }
   claim @belt.size == reach * (@stations.size + 1)
   claim @belt.size <= tray_numbers
+  claim every station in @stations { station.kept_for is none or station.packer is none }
 
   // Everything that leaves the kitchen is somewhere, and nothing is copied or turns into another
   // kind.
