@@ -565,3 +565,28 @@ test "joining elsewhere frees a kept station, and none is kept for a latecomer" 
     expect send("di", "board").contains("Free stations: 1 4 6 7 8\n")
   })
 }
+
+test "a connection that has played in a shift can't join it under another name" with scenarios {
+  with_packers(["ann", "bob", "cy"], seed: 57, () => {
+    for input in ["shift", "leave"] { _ = send("ann", input) }
+    expect send("ann", "board").contains("Free stations: 1 4 5 6 7 8\n")
+    refusal = "? You're ann until this shift ends.\n"
+    for input in ["join x 1", "join bob 2"] { expect send("ann", input) == refusal }
+    _ = send("bob", "leave")
+    expect receive("ann") == "* bob leaves station 2.\n"
+    expect send("ann", "join bob 2") == refusal
+    expect send("ann", "join ANN 2").starts_with("* ANN steps up to station 2.\n")
+  })
+}
+
+test "a connection can change its name between shifts" with scenarios {
+  with_packers(["ann", "bob", "cy"], seed: 57, () => {
+    _ = send("ann", "leave")
+    expect send("ann", "join x").starts_with("* x steps up to station 1.\n")
+    for input in ["shift 1", "leave"] { _ = send("ann", input) }
+    expect send("ann", "join ann") == "? You're x until this shift ends.\n"
+    wait(3 * step)
+    expect receive("ann").contains("SHIFT OVER\n")
+    expect send("ann", "join ann").starts_with("* ann steps up to station 1.\n")
+  })
+}
