@@ -705,8 +705,24 @@ test "through long games, fill does what reading the suggestion before each pack
 
 data KeptBox { name: Text, at: Size, carton: Carton }
 
-// The slow model of who may take which station. It's empty between shifts.
-data Roster { starters: List<Text> = [], kept: List<KeptBox> = [] }
+// The slow model of who may take which station, and under what name. It's empty between shifts.
+data Roster {
+  starters: List<Text> = [],
+  kept: List<KeptBox> = [],
+  last_seen_as: Map<GuestId, Text> = Map(),
+}
+
+// Checks that no packer has been seen under another name, however they came by their station.
+fn Roster.call_the_roll(edit self, line: Line) {
+  for station in line.stations {
+    packer = station.packer else continue
+    if @last_seen_as.get(packer.guest) is some(name) {
+      expect name.lower_ascii() == packer.name.lower_ascii()
+    }
+
+    @last_seen_as[packer.guest] = packer.name
+  }
+}
 
 fn Roster.free_stations(self, line: Line) -> List<Size> {
   List
@@ -717,6 +733,10 @@ fn Roster.free_stations(self, line: Line) -> List<Size> {
 // The first line of the reply to a `join`.
 fn Roster.due_reply(self, game: Game, guest: GuestId, name: Str, wanted: Size?) -> Text {
   if game.line.station_of(guest) is not none { return wording.refusal(:already_joined) }
+  if @last_seen_as.get(guest) is some(known) and not known.equals_no_case_ascii(name) {
+    return "You're {known} until this shift ends."
+  }
+
   if is_among(name, game.names()) { return wording.refusal(:name_taken) }
   own = @kept.first_where(box => box.name.equals_no_case_ascii(name))?.at
   free = @free_stations(game.line)
@@ -753,7 +773,7 @@ fn Roster.note_departure(edit self, line: Line, guest: GuestId) {
   }
 }
 
-test "however packers come and go, each gets the station that the slow model gives them" {
+test "however packers come and go, their stations and names are those of the slow model" {
   seed = each(0..4)
   var kitchen = Kitchen(seed), rng = random.stream(seed, 1), tx = Tx.for_test()
   var game = Game(Line(List.filled_by(4, _ => kitchen.make_order())), kitchen)
@@ -784,7 +804,7 @@ test "however packers come and go, each gets the station that the slow model giv
       else => game.act(guest, :fill) catch _ { continue }
     }
 
-    if game.shift is none { roster = Roster {} }
+    if game.shift is none { roster = Roster {} } else { roster.call_the_roll(game.line) }
     for box in roster.kept {
       station = game.line.stations[box.at]
       expect station.packer is none and station.carton == box.carton
@@ -795,5 +815,7 @@ test "however packers come and go, each gets the station that the slow model giv
       .contains("Free stations: {if free == "" { "none" } else { free }}\n")
   }
 
-  for reply in ["steps up", "is kept for", "Every station"] { expect replies.count(reply) >= 10 }
+  for reply in ["steps up", "is kept for", "Every station", "You're"] {
+    expect replies.count(reply) >= 10
+  }
 }
