@@ -18,6 +18,7 @@ None.
 11. `fill` never costs me a point, which means that my score never goes down.
 12. After `fill`, every piece that was in my box is still in the same slot.
 13. While a station is kept for me, no other name can take it, and its box and order don't change.
+14. A connection plays a shift under one name.
 
 ## Other rules
 - The belt starts full, at 15 steps a minute. Each box adds 2, up to 300.
@@ -45,6 +46,7 @@ None.
 - Someone with no station can read the board, and hears the news and the talk, but can't speak.
 - Starting a shift doesn't put off the step that's already due. The ones after it come at 15.
 - A packer may leave and rejoin at any free station, even during a shift.
+- A refusal spells a name as it was when that packer left their station.
 - A round's last step has its arrivals and alerts like any other, and then the bell rings.
 - A box earns all of its pieces for whoever ships it, even those packed earlier or by someone else.
 - Letting one piece by twice earns one spare. A take can be both a snatch and a cause for thanks.

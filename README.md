@@ -85,7 +85,10 @@ back, unless she names another. Meanwhile it isn't free for anyone else, and bel
 A connection that dies silently can hold its name for up to 15 minutes. Packers can end an unwanted
 shift by all leaving.
 
-Names have no passwords: anyone can play under an absent player's name, and change that score.
+Once a connection has held a station in a shift, it can join only under that name, ignoring case,
+until the shift ends. But names have no passwords, so a new connection gets round this. It can play
+under a throwaway name or an absent player's, and so dodge a snatch's cost, earn a spare, free a
+kept station or take it, and change that player's score.
 
 ## What's proved and what's tested
 

@@ -37,7 +37,7 @@ fn Game.new(take line: Line, take kitchen: Kitchen) -> Game {
 
 fn Game.visit_tables(edit self, edit visitor: Visitor) {
   @guests.visit_tables(edit visitor)
-  if edit @shift is some(shift) { shift.scores.visit_tables(edit visitor) }
+  if edit @shift is some(shift) { shift.visit_tables(edit visitor) }
 }
 
 pub fn share(station_count: StationCount, seed: Int) -> SharedState<Game> {
@@ -230,7 +230,8 @@ pub fn Game.disconnect(edit self, edit tx: Tx, guest: GuestId) {
   claim honors_kept_stations(old @line, self)
   claim every player: Text { gain(old self, self, player) == 0 }
 
-  if @line.station_of(guest) is some(at) { @leave(edit tx, at) }
+  if @line.station_of(guest) is some(at) { @leave(edit tx, guest, at) }
+  if edit @shift is some(shift) { shift.absentees.remove(guest) }
   @guests.remove(guest)
 }
 
@@ -253,7 +254,7 @@ pub fn Game.run(edit self, edit tx: Tx, guest: GuestId, request: Command) {
 
   match request {
     :join(name, wanted) => @join(edit tx, Packer { guest, name }, wanted)
-    :leave => @leave(edit tx, @station_of(guest))
+    :leave => @leave(edit tx, guest, @station_of(guest))
     :look => @look(edit tx, guest)
     :board => @guests.tell(edit tx, guest, board_view.whole(@line, @board))
     :move(move) => @move(edit tx, guest, move)
@@ -277,19 +278,31 @@ fn Game.look(edit self, edit tx: Tx, guest: GuestId) {
 }
 
 fn Game.join(edit self, edit tx: Tx, packer: Packer, wanted: Size?) {
+  if @shift is some(shift) and shift.absentees.get(packer.guest) is some(name) {
+    if key_of(name) != key_of(packer.name) { fail Refusal.name_fixed(name) }
+  }
+
   at = @line.join(packer, wanted)
   @board = Board(@line)
-  if edit @shift is some(shift) { shift.scores.join(packer.name) }
+  if edit @shift is some(shift) {
+    shift.scores.join(packer.name)
+    shift.absentees.remove(packer.guest)
+  }
+
   @guests.announce(edit tx, "* {packer.name} steps up to station {at + 1}.")
   @look(edit tx, packer.guest)
   @send_new_alerts(edit tx)
 }
 
-fn Game.leave(edit self, edit tx: Tx, at: Size) {
+fn Game.leave(edit self, edit tx: Tx, guest: GuestId, at: Size) {
   name = @line.name_at(at)
   @guests.announce(edit tx, "* {name} leaves station {at + 1}.")
   is_starter = @shift is some(shift) and shift.scores.is_starter(name)
-  if edit @shift is some(shift) { shift.scores.leave(name) }
+  if edit @shift is some(shift) {
+    shift.scores.leave(name)
+    shift.absentees.put(guest, name)
+  }
+
   @line.leave(at, is_kept: is_starter and @line.stations[at].carton.filled_slots() > 0)
   @board = Board(@line)
   @send_new_alerts(edit tx)

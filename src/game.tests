@@ -25,6 +25,13 @@ fn Game.enter(edit self, guest: GuestId, input: Str) -> Text {
   @hear(guest)
 }
 
+// Hangs up, and returns a new connection.
+fn Game.redial(edit self, guest: GuestId) -> GuestId {
+  var tx = Tx.for_test()
+  @disconnect(edit tx, guest)
+  @guests.add()
+}
+
 fn Game.advance(edit self) {
   var tx = Tx.for_test()
   @step(edit tx)
@@ -294,11 +301,13 @@ test "everyone works each taken station for the same number of steps" {
 test "a latecomer moves at the bell, and coming and going don't change the number of rounds" {
   var game = game_with("dark nut star")
   _ = game.enter(ann, "shift 1")
-  for input in ["leave", "join cy"] { _ = game.enter(bob, input) }
+  _ = game.enter(bob, "leave")
+  latecomer = game.guests.add()
+  _ = game.enter(latecomer, "join cy")
   game.advance()
-  expect game.hear(bob).contains("* The bell rings: round 2 of 2.\nSTATION 1: cy\n")
+  expect game.hear(latecomer).contains("* The bell rings: round 2 of 2.\nSTATION 1: cy\n")
   game.advance()
-  expect game.enter(bob, "leave").contains("SHIFT OVER\n")
+  expect game.enter(latecomer, "leave").contains("SHIFT OVER\n")
 
   expect game.enter(ann, "shift 1").ends_with("* ann starts a shift: 1 round of 1 step.\n")
   _ = game.enter(bob, "join bob")
@@ -357,13 +366,15 @@ fn Game.advance_by(edit self, steps: Size) {
 test "sparers are thanked in the order that they let it by, as last named, even if they've left" {
   var game = game_with_hope_for_cy()
   game.advance()
-  for input in ["leave", "join abe 2"] { _ = game.enter(bob, input) }
+  (abe, cy_again) = (game.guests.add(), game.guests.add())
+  _ = game.enter(bob, "leave")
+  _ = game.enter(abe, "join abe 2")
   game.advance_by(5)
-  for input in ["leave", "join ABE 2", "leave"] { _ = game.enter(bob, input) }
+  for input in ["leave", "join ABE 2", "leave"] { _ = game.enter(abe, input) }
   _ = game.enter(cy, "leave")
-  _ = game.enter(bob, "join CY 3")
-  expect game.enter(bob, "take 1").contains("* CY takes #01, with thanks to ann and ABE.\n")
-  expect game.enter(bob, "score") == """
+  _ = game.enter(cy_again, "join CY 3")
+  expect game.enter(cy_again, "take 1").contains("* CY takes #01, with thanks to ann and ABE.\n")
+  expect game.enter(cy_again, "score") == """
     SHIFT: round 1 of 3, bell in 34
     1. ABE: score 1 (shipped 0, spared 1, snatched 0)
     1. ann: score 1 (shipped 0, spared 1, snatched 0)
@@ -539,22 +550,28 @@ test "through many shifts, the standings, thanks and bells are those of the slow
   seed = each(0..4)
   var kitchen = Kitchen(seed), rng = random.stream(seed, 1)
   var game = Game(Line(List.filled_by(6, _ => kitchen.make_order())), kitchen)
-  guests = List.filled_by(5, _ => game.guests.add())
+  var guests = List.filled_by(5, _ => game.guests.add())
   onlooker = game.guests.add()
   names: List<Text> = ["ann", "Ann", "bob", "BOB", "cy", "Cy", "Dee", "eve", "flo", "9"]
   var all_heard = ""
   for round_length in [30, 1, 7, 40, 2, 12, 25, 4, 18, 40] {
-    for guest in guests {
-      _ = game.enter(guest, "join {names[2 * guest]}") catch _ { continue }
+    for player, guest in guests {
+      _ = game.enter(guest, "join {names[2 * player]}") catch _ { continue }
     }
 
     var diary = Diary { starters: game.names(), round_length }
     starter = guests.first_where(guest => game.line.station_of(guest) is not none)
     _ = game.enter(starter else panic("nobody joined"), "shift {round_length}")
     while game.shift is not none {
-      for guest in 0..=onlooker { _ = game.hear(guest) }
+      for guest in guests + [onlooker] { _ = game.hear(guest) }
 
-      actor = rng.below(guests.size)
+      // A player with no station calls again, so that they can join under any name.
+      player = rng.below(guests.size)
+      if game.line.station_of(guests[player]) is none {
+        guests[player] = game.redial(guests[player])
+      }
+
+      actor = guests[player]
       action = game.greedy_action(actor, edit rng)
       var draft = game
       first_new = diary.entries.size
@@ -775,7 +792,7 @@ fn Roster.note_departure(edit self, line: Line, guest: GuestId) {
 
 test "however packers come and go, their stations and names are those of the slow model" {
   seed = each(0..4)
-  var kitchen = Kitchen(seed), rng = random.stream(seed, 1), tx = Tx.for_test()
+  var kitchen = Kitchen(seed), rng = random.stream(seed, 1)
   var game = Game(Line(List.filled_by(4, _ => kitchen.make_order())), kitchen)
   var guests = List.filled_by(6, _ => game.guests.add()), roster = Roster {}, replies = ""
   names: List<Text> = ["ann", "Ann", "bob", "BOB", "cy", "Cy", "Dee", "eve"]
@@ -789,8 +806,7 @@ test "however packers come and go, their stations and names are those of the slo
       }
       4 => {
         roster.note_departure(game.line, guest)
-        game.disconnect(edit tx, guest)
-        guests[actor] = game.guests.add()
+        guests[actor] = game.redial(guest)
       }
       5 => {
         roster.note_departure(game.line, guest)
@@ -818,4 +834,11 @@ test "however packers come and go, their stations and names are those of the slo
   for reply in ["steps up", "is kept for", "Every station", "You're"] {
     expect replies.count(reply) >= 10
   }
+}
+
+test "a shift doesn't go on remembering a connection that has ended" {
+  var game = game_with("dark nut star")
+  for input in ["shift", each("look", "leave")] { _ = game.enter(ann, input) }
+  _ = game.redial(ann)
+  expect game.shift is some(shift) and shift.absentees.is_empty()
 }

@@ -41,6 +41,7 @@ fn Station.is_kept_for(self, name: Str) -> Bool {
 pub type Refusal =
   | not_joined
   | already_joined
+  | name_fixed(name: Text)
   | name_taken
   | no_such_station
   | station_taken

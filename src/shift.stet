@@ -1,4 +1,6 @@
 // A shift is a match, with one round for each packer who was there at its start.
+import shared_state { Table, Visitor }
+import ./line { GuestId }
 import ./scores { Scores }
 
 // In steps of the belt.
@@ -11,6 +13,9 @@ pub type Shift {
   pub readonly round: Size = 1,
   pub readonly bell_in: RoundLength,  // the steps that are left in this round
   pub scores: Scores,
+
+  // The name of each guest who has left a station in this shift, until they rejoin or hang up.
+  pub absentees: Table<GuestId, Text> = Table(),
 }
   claim 1 <= @round <= @rounds and @bell_in <= @round_length
 
@@ -24,6 +29,11 @@ pub fn Shift.new(names: [Text], round_length: RoundLength) -> Shift {
   claim result.steps_done() == 0
 
   Shift { rounds: names.size, round_length, bell_in: round_length, scores: Scores(names) }
+}
+
+pub fn Shift.visit_tables(edit self, edit visitor: Visitor) {
+  @scores.visit_tables(edit visitor)
+  @absentees.visit(edit visitor)
 }
 
 // Counts a step of the belt, and returns the bell that follows it, if one does.

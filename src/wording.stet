@@ -39,6 +39,7 @@ pub table mistake(kind: Mistake) -> Str {
 pub table refusal(kind: Refusal) -> Text {
   :not_joined         => "You need a station first. Type `join NAME`."
   :already_joined     => "You have a station. To move, `leave` it first."
+  :name_fixed(name)   => "You're {name} until this shift ends."
   :name_taken         => "Someone on the line has that name."
   :no_such_station    => "The line isn't that long."
   :station_taken      => "Someone is at that station."

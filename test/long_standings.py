@@ -22,6 +22,10 @@ class Client:
         is_reply = lambda line: not line.startswith("? That isn't a command.")
         return "".join(itertools.takewhile(is_reply, self.lines))
 
+    def hang_up(self):
+        self.lines.close()
+        self.socket.close()
+
 
 def play():
     packers = [Client() for _ in range(6)]
@@ -35,6 +39,10 @@ def play():
         assert time.monotonic() < deadline, "the latecomers find nothing to snatch"
         boards = [packer.ask("board") for packer in packers]
         if hope := re.search(r"! (#\d\d).*passing station (\d+)", boards[-1]):
+            # A connection plays a shift under one name, so each latecomer needs a new one.
+            for caller in callers:
+                caller.hang_up()
+            callers = [Client() for _ in range(CALLERS)]
             for caller in callers:
                 caller.ask(f"join latecomer{next(names):07} {hope[2]}\ntake {hope[1]}\nreturn\nleave")
 
