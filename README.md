@@ -116,6 +116,7 @@ Proved, for every line and order:
 - Once a station is kept for you, no other name can take it, and its box and order don't change. It
   stays kept until your name joins or the shift ends. When a station is kept, and that `join` gives
   it back, are only tested.
+- A connection plays a shift under one name, however it leaves, rejoins or is moved.
 - A bell is due each time a shift has counted a round's steps. If nobody joins or leaves, one round
   for each packer takes everyone to every taken station. That everyone works each of them for the
   same number of steps over a whole shift is only tested.

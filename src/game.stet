@@ -96,6 +96,7 @@ spec fn is_worked_as(station: Station, name: Text) -> Bool {
 
 fn Game.step(edit self, edit tx: Tx) {
   claim honors_kept_stations(old @line, self)
+  claim every anyone: GuestId { keeps_name(old self, self, anyone) }
   claim if (old @line).is_staffed() { rotates_on_time(old self, @line) }
   claim every player: Text { gain(old self, self, player) == 0 }
 
@@ -105,6 +106,7 @@ fn Game.step(edit self, edit tx: Tx) {
 }
 
 fn Game.move_belt(edit self, edit tx: Tx) {
+  claim every anyone: GuestId { keeps_name(old self, self, anyone) }
   claim @line.stations == old @line.stations
   claim @is_about_to_rotate() == (old self).is_about_to_rotate()
   claim every player: Text { gain(old self, self, player) == 0 }
@@ -129,6 +131,7 @@ fn Game.move_belt(edit self, edit tx: Tx) {
 
 // Notes each only hope that the coming step will carry out of someone else's reach.
 fn Game.note_spares(edit self) {
+  claim every anyone: GuestId { keeps_name(old self, self, anyone) }
   claim @is_about_to_rotate() == (old self).is_about_to_rotate()
   claim every player: Text { gain(old self, self, player) == 0 }
 
@@ -144,6 +147,8 @@ fn Game.note_spares(edit self) {
 }
 
 fn Game.ring_bell_if_due(edit self, edit tx: Tx) {
+  claim honors_kept_stations(old @line, self)
+  claim every anyone: GuestId { keeps_name(old self, self, anyone) }
   claim rotates_on_time(old self, @line)
   claim every player: Text { gain(old self, self, player) == 0 }
 
@@ -225,9 +230,31 @@ spec fn is_at(line: Line, at: Size, player: Text) -> Bool {
   line.stations.get(at)?.packer is some(packer) and key_of(packer.name) == player
 }
 
+// Whether a guest has a station in this shift, or has left one, as this player and no other.
+spec fn plays_as(game: Game, guest: GuestId, player: Text) -> Bool {
+  shift = game.shift else return false
+  (every station in game.line.stations {
+    if station.packer is some(packer) and packer.guest == guest { key_of(packer.name) == player }
+  })
+    and ((any station in game.line.stations { is_worked_by(station, guest) })
+      or (shift.absentees.get(guest) is some(name) and key_of(name) == player))
+}
+
+pub proof fn a_packer_plays_as_their_name(game: Game, at: Size, packer: Packer) {
+  require game.shift is not none, game.line.stations.get(at)?.packer == some(packer)
+  claim plays_as(game, packer.guest, key_of(packer.name))
+}
+
+spec fn keeps_name(before: Game, after: Game, guest: GuestId) -> Bool {
+  every player: Text {
+    if plays_as(before, guest, player) { after.shift is none or plays_as(after, guest, player) }
+  }
+}
+
 pub fn Game.disconnect(edit self, edit tx: Tx, guest: GuestId) {
   claim keeps_to_own(old @line, @line, guest)
   claim honors_kept_stations(old @line, self)
+  claim every other: GuestId { other == guest or keeps_name(old self, self, other) }
   claim every player: Text { gain(old self, self, player) == 0 }
 
   if @line.station_of(guest) is some(at) { @leave(edit tx, guest, at) }
@@ -238,6 +265,7 @@ pub fn Game.disconnect(edit self, edit tx: Tx, guest: GuestId) {
 pub fn Game.run(edit self, edit tx: Tx, guest: GuestId, request: Command) {
   claim keeps_to_own(old @line, @line, guest)
   claim honors_kept_stations(old @line, self)
+  claim every anyone: GuestId { keeps_name(old self, self, anyone) }
   claim if request is not (:ship | :fill | :move(:pick_up(_) | :pack(_, _))) {
     every player: Text { gain(old self, self, player) == 0 }
   }
@@ -278,6 +306,9 @@ fn Game.look(edit self, edit tx: Tx, guest: GuestId) {
 }
 
 fn Game.join(edit self, edit tx: Tx, packer: Packer, wanted: Size?) {
+  claim honors_kept_stations(old @line, self)
+  claim every anyone: GuestId { keeps_name(old self, self, anyone) }
+
   if @shift is some(shift) and shift.absentees.get(packer.guest) is some(name) {
     if key_of(name) != key_of(packer.name) { fail Refusal.name_fixed(name) }
   }
@@ -295,6 +326,10 @@ fn Game.join(edit self, edit tx: Tx, packer: Packer, wanted: Size?) {
 }
 
 fn Game.leave(edit self, edit tx: Tx, guest: GuestId, at: Size) {
+  proved require @line.station_of(guest) == some(at)
+  claim honors_kept_stations(old @line, self)
+  claim every anyone: GuestId { keeps_name(old self, self, anyone) }
+
   name = @line.name_at(at)
   @guests.announce(edit tx, "* {name} leaves station {at + 1}.")
   is_starter = @shift is some(shift) and shift.scores.is_starter(name)
@@ -310,6 +345,8 @@ fn Game.leave(edit self, edit tx: Tx, guest: GuestId, at: Size) {
 }
 
 fn Game.move(edit self, edit tx: Tx, guest: GuestId, move: Move) {
+  claim honors_kept_stations(old @line, self)
+  claim every anyone: GuestId { keeps_name(old self, self, anyone) }
   claim keeps_to_own(old @line, @line, guest)
 
   at = @station_of(guest)
@@ -354,6 +391,8 @@ spec fn keeps_boxed_pieces(before: Line, after: Line) -> Bool {
 
 // Each piece that's packed can change what the board suggests next.
 fn Game.fill(edit self, edit tx: Tx, guest: GuestId) {
+  claim honors_kept_stations(old @line, self)
+  claim every anyone: GuestId { keeps_name(old self, self, anyone) }
   claim keeps_to_own(old @line, @line, guest)
   claim keeps_boxed_pieces(old @line, @line)
   claim every player: Text { gain(old self, self, player) >= 0 }
@@ -444,6 +483,8 @@ fn Game.pick_up(edit self, edit tx: Tx, edit line: Line, at: Size, tray: Int) {
 }
 
 fn Game.ship(edit self, edit tx: Tx, guest: GuestId) {
+  claim honors_kept_stations(old @line, self)
+  claim every anyone: GuestId { keeps_name(old self, self, anyone) }
   claim every player: Text {
     if @shift is not none and (old @line).station_of(guest) is some(at) {
       gain(old self, self, player)

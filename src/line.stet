@@ -104,6 +104,13 @@ pub type Line {
   claim @belt.size <= tray_numbers
   claim every station in @stations { station.kept_for is none or station.packer is none }
 
+  // No guest works two stations.
+  claim every at, station in @stations {
+    every other in 0..at {
+      station.packer is none or station.packer?.guest != @stations[other].packer?.guest
+    }
+  }
+
   // Everything that leaves the kitchen is somewhere, and nothing is copied or turns into another
   // kind.
   claim every kind: Chocolate {
