@@ -590,3 +590,31 @@ test "a connection can change its name between shifts" with scenarios {
     expect send("ann", "join ann").starts_with("* ann steps up to station 1.\n")
   })
 }
+
+// The advice in a reply.
+fn suggestion_in(reply: Str) -> Str {
+  (reply.cut_text("Suggested: ").1 else panic("nothing is suggested")).cut('\n').0
+}
+
+test "a piece that's returned on the board's advice isn't suggested again" with scenarios {
+  with_packers(["ann", "bob", "cy"], seed: 4814, () => {
+    _ = send("bob", "fill")
+    held = send("bob", "lift 3")
+    expect held.contains("Hand: dark toffee heart\n")
+    expect suggestion_in(held).contains("give up the dark toffee heart")
+
+    reply = send("bob", "return")
+    expect reply.starts_with("It rides on as #31 dark toffee heart.\n")
+    expect suggestion_in(reply).ends_with("(enough to finish)")
+    expect not suggestion_in(reply).contains("#31")
+    _ = send("bob", "fill")
+    expect send("bob", "look").contains("\n  #31 dark toffee heart ")
+  })
+}
+
+test "a piece that's returned without that advice is suggested again" with scenarios {
+  with_ann_and_bob(() => {
+    expect not send("ann", "take 39").contains("give up")
+    expect suggestion_in(send("ann", "return")).starts_with("pack #38 #39 #40 (")
+  })
+}
