@@ -842,3 +842,65 @@ test "a shift doesn't go on remembering a connection that has ended" {
   _ = game.redial(ann)
   expect game.shift is some(shift) and shift.absentees.is_empty()
 }
+
+// A piece that the packer at a station returned when they were told to give it up. As in a Diary,
+// its tray is known by a count that never repeats.
+data Castoff { guest: GuestId, at: Size, tray: Int }
+
+fn Castoff.position(self, line: Line) -> Size { line.made.count - @tray }
+
+fn Castoff.still_counts(self, line: Line) -> Bool {
+  line.station_of(@guest) == @at and line.belt.get(@position(line)) is some(some(_))
+}
+
+fn Game.is_told_to_give_up_hand(edit self, guest: GuestId) -> Bool {
+  piece = @line.stations[@station_of(guest)].hand else return false
+  @enter(guest, "look").contains("give up the {piece.name()}")
+}
+
+// Packs carelessly, and lifts out what the board says to give up.
+fn Game.careless_action(self, guest: GuestId, edit rng: random.Rng) -> Action {
+  row = @board.rows.first_where(row => @line.station_of(guest) == row.at) else return :join
+  slots = @line.stations[row.at].carton.slots
+  spare_slot = slots.find_where(slot => slot is some(piece) and row.spares.has(piece))
+  match rng.below(20) {
+    0 => :shift
+    1 => :pack(rng.between(1, 5))
+    2..=9 if spare_slot is some(slot) => :move(:lift(slot))
+    else => @likely_action(guest, edit rng)
+  }
+}
+
+test "through long games, what a packer gave up is suggested to them only as their only hope" {
+  var rng = random.new(1), fates = Map<Text, Int>()
+  for seed, packers in [1, 1, 2, 2, 3, 5] {
+    var kitchen = Kitchen(seed), castoffs = List<Castoff>()
+    var game = Game(Line(List.filled_by(5, _ => kitchen.make_order())), kitchen)
+    for _ in 0..packers { _ = game.guests.add() }
+    for _ in 0..4000 {
+      guest = rng.below(packers)
+      action = game.careless_action(guest, edit rng)
+      is_advised = action is :move(:put_back) and game.is_told_to_give_up_hand(guest)
+      var draft = game
+      draft.act(guest, action) catch _ { continue }
+      if is_advised {
+        at = game.station_of(guest)
+        gap = game.line.belt[..5 * at + 10].find_last_where(tray => tray is none)
+          else panic("no gap")
+        castoffs.push(Castoff { guest, at, tray: game.line.made.count - gap })
+      }
+
+      game = draft
+      _ = game.hear(guest)
+      castoffs.retain(castoff => castoff.still_counts(game.line))
+      for castoff in castoffs {
+        position = castoff.position(game.line)
+        taker = game.board.suggested_to[position] else continue
+        expect taker != castoff.at or game.board.hoping_for(position).has(taker)
+        fates.increment(if taker == castoff.at { "an only hope" } else { "for another" })
+      }
+    }
+  }
+
+  expect fates.size == 2 and fates.all((_, count) => count >= 10)
+}
