@@ -1,7 +1,9 @@
 # Notes
 
 ## Open questions
-None.
+- If I can finish only with one of several pieces that I gave up, none is my only hope, so none is
+  suggested. The board then says "the rest is spoken for", even if nobody else wants them. Should it
+  have other words for that?
 
 ## Rules that must always hold
 1. A box ships only when its contents and arrangement meet every requirement, and then it can ship.
@@ -41,6 +43,9 @@ None.
 - The board suggests an only hope just to someone whose only hope it is. It then serves whole boxes
   from the kitchen down.
 - Giving up what the board says to give up never leaves a packer unable to finish.
+- The board gives no advice while a box is ready, so a piece that's returned then can be suggested
+  again. So can one that was given up, once anyone takes it, or its packer leaves or a bell moves
+  them. Shipping doesn't bring it back, and nor does a bell for a packer who's alone.
 - `fill` packs only what's in reach, and doesn't wait for a suggested piece that's still on its way.
 - `fill` takes an only hope that you share with someone else, if the board suggests it to you.
 - Someone with no station can read the board, and hears the news and the talk, but can't speak.

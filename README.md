@@ -47,7 +47,10 @@ You reach five trays, and "gone in" counts steps of the belt. A tray keeps its n
 A piece is someone's *only hope* if they can finish their box from what they have and what's on its
 way, but not without that piece. You can still take it, but everyone will hear that you did.
 
-The board offers one share-out of the belt, and you may find a better one.
+The board offers one share-out of the belt, and you may find a better one. Packing one piece can
+change the share-out, so you may be told to give up a piece that was suggested. If you `return` a
+piece while you're told to give it up, it isn't suggested to you again, unless it's your only hope.
+That lasts while it stays on that tray and you stay at that station.
 
 `fill` follows the board for you, and above it would answer `Packed #38 #39 #40.` It needs an empty
 hand, and puts each piece in your first empty slot, until your box is full or nothing in reach is

@@ -11,7 +11,7 @@ part proofs/board
 
 pub type Outlook =
   | can_finish  // with the pieces that the board suggests
-  | contested   // could finish, but only with a piece that's suggested to someone else
+  | contested   // could finish, but only with a piece that they gave up or that's someone else's
   | waiting     // can't finish with what's on its way
 
 pub data Row {
@@ -264,11 +264,19 @@ fn Board.suggest(edit self, at: Size, positions: [Size]) {
   }
 }
 
-// The offers to a station, less those that are suggested to another.
+// The offers to a station, less those that are suggested to another and those that it gave up. It
+// keeps any only hope that's been set aside for it.
 fn Board.open_offers(self, line: Line, at: Size) -> List<Offer> {
   proved require at < line.stations.size
 
-  offers_to(line, at).filter(offer => @taker(offer) is none or @taker(offer) == some(at))
+  offers_to(line, at).filter(offer => {
+    position = offer.position else return true
+    if @suggested_to[position] is some(taker) {
+      taker == at
+    } else {
+      line.given_up_by[position] != at
+    }
+  })
 }
 
 fn Board.taker(self, offer: Offer) -> Size? { @suggested_to[try offer.position] }

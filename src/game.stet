@@ -363,7 +363,7 @@ fn Game.move(edit self, edit tx: Tx, guest: GuestId, move: Move) {
     :lift(slot) => line.lift(at, slot)
     :swap_slots(one, other) => line.swap_slots(at, one, other)
     :put_back => {
-      position = line.put_back(at)
+      position = line.put_back(at, is_given_up: station_view.says_to_give_up_hand(line, @board, at))
       @guests.tell(edit tx, guest, "It rides on as {view.tray(line, position)}.")
     }
     :eat(from) => {

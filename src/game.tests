@@ -864,22 +864,27 @@ fn Game.careless_action(self, guest: GuestId, edit rng: random.Rng) -> Action {
   slots = @line.stations[row.at].carton.slots
   spare_slot = slots.find_where(slot => slot is some(piece) and row.spares.has(piece))
   match rng.below(20) {
-    0 => :shift
-    1 => :pack(rng.between(1, 5))
-    2..=9 if spare_slot is some(slot) => :move(:lift(slot))
+    0 if rng.chance(0.2) => :shift
+    1..=3 => :pack(rng.between(1, 5))
+    4..=11 if spare_slot is some(slot) => :move(:lift(slot))
     else => @likely_action(guest, edit rng)
   }
 }
 
 test "through long games, what a packer gave up is suggested to them only as their only hope" {
   var rng = random.new(1), fates = Map<Text, Int>()
-  for seed, packers in [1, 1, 2, 2, 3, 5] {
+  for seed in 0..40 {
+    packers = 1 + seed % 4
     var kitchen = Kitchen(seed), castoffs = List<Castoff>()
     var game = Game(Line(List.filled_by(5, _ => kitchen.make_order())), kitchen)
     for _ in 0..packers { _ = game.guests.add() }
-    for _ in 0..4000 {
+    for _ in 0..1000 {
       guest = rng.below(packers)
-      action = game.careless_action(guest, edit rng)
+      var action = game.careless_action(guest, edit rng)
+
+      // Eating from the box can leave a packer in need of what they gave up.
+      has_castoff = castoffs.any(castoff => castoff.guest == guest)
+      if has_castoff and rng.chance(0.2) { action = :move(:eat(rng.below(4))) }
       is_advised = action is :move(:put_back) and game.is_told_to_give_up_hand(guest)
       var draft = game
       draft.act(guest, action) catch _ { continue }
@@ -893,8 +898,10 @@ test "through long games, what a packer gave up is suggested to them only as the
       game = draft
       _ = game.hear(guest)
       castoffs.retain(castoff => castoff.still_counts(game.line))
+      expect game.line.given_up_by.count(giver => giver is not none) == castoffs.size
       for castoff in castoffs {
         position = castoff.position(game.line)
+        expect game.line.given_up_by[position] == castoff.at
         taker = game.board.suggested_to[position] else continue
         expect taker != castoff.at or game.board.hoping_for(position).has(taker)
         fates.increment(if taker == castoff.at { "an only hope" } else { "for another" })
@@ -903,4 +910,42 @@ test "through long games, what a packer gave up is suggested to them only as the
   }
 
   expect fates.size == 2 and fates.all((_, count) => count >= 10)
+}
+
+// Ann wants a mint and a dark piece. She has boxed one of three mints, and given up #01.
+fn game_with_castoff() -> Game {
+  belt = "dark nut star, {"milk nut round, ".repeat(6)}"
+    + "milk mint round, milk mint star, milk mint heart"
+  var game = Game(line_with([wanting([:filling(:mint), :coat(:dark)])], belt), Kitchen(0))
+  _ = game.guests.add()
+  for input in ["pack 2", "take 1", "return"] { _ = game.enter(ann, input) }
+  game
+}
+
+test "a piece that was given up is suggested once it's an only hope" {
+  var game = game_with_castoff()
+  expect game.enter(ann, "eat 1").contains("Suggested: pack #03 #10 (enough to finish)\n")
+  for input in ["take 3", "eat"] { _ = game.enter(ann, input) }
+  expect game.enter(ann, "look").ends_with("Suggested: pack #01 #10 (enough to finish)\n")
+}
+
+test "a piece that was given up is suggested again once it's been taken, or its packer has left" {
+  var game = game_with_castoff()
+  inputs: List<Text> = each(["eat 1", "take 1", "return"], ["eat 1", "leave", "join ann"])
+  for input in inputs { _ = game.enter(ann, input) }
+  expect game.enter(ann, "look").ends_with("Suggested: pack #01 #10 (enough to finish)\n")
+}
+
+test "if either of two pieces that were given up would do, neither is suggested" {
+  var game = game_with_castoff()
+  for input in ["take 3", "return"] { _ = game.enter(ann, input) }
+  expect game.enter(ann, "eat 1").contains("Suggested: pack #10 (the rest is spoken for)\n")
+}
+
+test "a packer whose box is ready gets no advice, so what they return isn't given up" {
+  var game = game_with("milk mint star, milk mint heart")
+  _ = game.enter(ann, "pack 2")
+  expect not game.enter(ann, "take 1").contains("give up")
+  _ = game.enter(ann, "return")
+  expect game.line.given_up_by.all(giver => giver is none)
 }

@@ -99,8 +99,11 @@ pub type Line {
   pub readonly boxes_shipped: Size = 0,
   pub readonly speed: Speed = starting_speed,
   quiet_steps: Size = 0,
+
+  // For each position, the station whose packer gave up the piece there, and hasn't moved since.
+  pub readonly given_up_by: List<Size?>,
 }
-  claim @belt.size == reach * (@stations.size + 1)
+  claim @belt.size == reach * (@stations.size + 1) and @given_up_by.size == @belt.size
   claim @belt.size <= tray_numbers
   claim every station in @stations { station.kept_for is none or station.packer is none }
 
@@ -140,9 +143,11 @@ pub fn station_reaching(position: Size) -> Size? { Size.of(position / reach - 1)
 pub fn Line.new(orders: [Order]) -> Line {
   require StationCount.of(orders.size) is not none
 
+  tray_count = reach_end(orders.size - 1)
   Line {
     stations: orders.map(order => Station { carton: Carton(order) }),
-    belt: List.filled(reach_end(orders.size - 1), none),
+    belt: List.filled(tray_count, none),
+    given_up_by: List.filled(tray_count, none),
   }
 }
 
@@ -162,6 +167,8 @@ pub fn Line.step(edit self, fresh: Chocolate) {
   if @belt.remove(@belt.size - 1) is some(fallen) { @floor.add(fallen) }
   @belt.insert(0, fresh)
   @made.add(fresh)
+  _ = @given_up_by.pop()
+  @given_up_by.insert(0, none)
 
   @quiet_steps += 1
   if @quiet_steps >= steps_before_easing {
@@ -238,6 +245,10 @@ pub fn Line.leave(edit self, at: Size, is_kept: Bool = false) {
 
   if is_kept { @stations[at].kept_for = @name_at(at) }
   @stations[at].packer = none
+  for edit giver in @given_up_by {
+    if giver == at { giver = none }
+  }
+
   if not @is_staffed() { @reset_speed() }
 }
 
@@ -285,7 +296,7 @@ pub spec fn has_rotated(before: [Station], after: [Station], taken: [Size]) -> B
 pub fn Line.rotate(edit self) {
   require @is_staffed()
   claim has_rotated(old @stations, @stations, (old self).taken_stations())
-  claim identical(self, Line { ..old self, stations: @stations })
+  claim identical(self, Line { ..old self, stations: @stations, given_up_by: @given_up_by })
 
   // Nobody is parted from their hand, box or order.
   claim is_permutation(@stations, old @stations)
@@ -304,6 +315,9 @@ pub fn Line.rotate(edit self) {
 
     @stations.swap(taken[i - 1], taken[i])
   }
+
+  // A packer who's alone hasn't moved.
+  if taken.size > 1 { @given_up_by = List.filled(@belt.size, none) }
 }
 
 // With as many rounds as packers, each of them has a round at each taken station.
@@ -367,6 +381,7 @@ pub fn Line.pick_up(edit self, at: Size, number: Int) -> Size {
   position = @find_in_reach(at, number) else fail Refusal.out_of_reach
   if @belt[position] is none { fail Refusal.tray_empty }
   @stations[at].hand = @belt[position].take()
+  @given_up_by[position] = none
   position
 }
 
@@ -379,7 +394,7 @@ fn Line.find_in_reach(self, at: Size, number: Int) -> Size? {
 }
 
 // Puts the held piece on the empty tray in reach that's farthest along, and returns its position.
-pub fn Line.put_back(edit self, at: Size) -> Size {
+pub fn Line.put_back(edit self, at: Size, is_given_up: Bool = false) -> Size {
   require at < @stations.size
   claim keeps_to_station(old self, self, at)
 
@@ -388,6 +403,7 @@ pub fn Line.put_back(edit self, at: Size) -> Size {
   offset = stretch.find_last_where(tray => tray is none) else fail Refusal.no_empty_tray
   position = reach_start(at) + offset
   @belt[position] = @stations[at].hand.take()
+  if is_given_up { @given_up_by[position] = at }
   position
 }
 

@@ -28,6 +28,13 @@ pub fn bench(line: Line, board: Board, at: Size) -> Text {
   "{view.bench(line, at)}\n{board_view.advice(line, board, row)}"
 }
 
+// Whether `bench` tells the packer to give up the piece that they hold.
+pub fn says_to_give_up_hand(line: Line, board: Board, at: Size) -> Bool {
+  piece = line.stations[at].hand else return false
+  not line.stations[at].carton.is_ready()
+    and board.rows.any(row => row.at == at and row.spares.has(piece))
+}
+
 // What a packer is told when a step brings a tray into reach.
 pub fn arrival(line: Line, board: Board, at: Size) -> Text {
   "> {view.tray(line, reach_start(at))}{pointer(board, reach_start(at), at)}"
