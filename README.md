@@ -105,6 +105,8 @@ Proved, for every line and order:
   can't finish from what's on its way exactly when that's so.
 - An only hope is always suggested to a packer whose only hope it is. When the board finds that a
   suggestion is enough to finish, you could ship a box from those pieces and the ones you have.
+- A piece that's on record as given up by you is suggested to you only if it's your only hope.
+  Keeping that record is only tested.
 - The board is never out of date: it's always the one that the line would give now.
 - No two trays show the same number, and the board never suggests one number to two stations. A tray
   keeps its number as it moves, and an empty hand can take any piece in reach by that number.

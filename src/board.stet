@@ -82,12 +82,22 @@ spec fn keeps_its_promise(board: Board, row: Row, line: Line) -> Bool {
   }
 }
 
+// Whether a piece that a packer gave up is suggested to them only if it's their only hope.
+spec fn respects_what_was_given_up(board: Board, line: Line) -> Bool {
+  every position, taker in board.suggested_to {
+    if taker is some(at) and line.given_up_by.get(position) == some(taker) {
+      hopes_for(line, at, position)
+    }
+  }
+}
+
 pub fn Board.new(line: Line) -> Board {
   claim never panics except ["deep recursion"]  // The search goes one level down for each slot.
   claim terminates
   claim result.suggested_to.size == line.belt.size
   claim every row in result.rows { is_true(row, line) }
   claim every row in result.rows { keeps_its_promise(result, row, line) }
+  claim respects_what_was_given_up(result, line)
   claim every at: Size {
     result.rows.count(row => row.at == at) == Int(has_packer(line, at))
   }
@@ -287,7 +297,7 @@ fn Board.plan_whole_box(edit self, line: Line, edit row: Row) {
   claim never panics except ["deep recursion"]
   claim keeps_its_promise(self, row, line)
   claim is_true(row, line) and row.at == old row.at
-  claim keeps_suggestions(old self, self)
+  claim keeps_suggestions(old self, self) and adds_nothing_given_up(old self, self, line)
 
   offers = @open_offers(line, row.at)
   plan = assortment.find(line.stations[row.at].carton.order, offers) else return
@@ -308,7 +318,7 @@ fn Board.plan_whole_box(edit self, line: Line, edit row: Row) {
 fn Board.plan_a_start(edit self, line: Line, edit row: Row) {
   proved require row.at < line.stations.size, @suggested_to.size == line.belt.size
   claim never panics except ["deep recursion"]
-  claim keeps_suggestions(old self, self)
+  claim keeps_suggestions(old self, self) and adds_nothing_given_up(old self, self, line)
 
   order = line.stations[row.at].carton.order
   offers = @open_offers(line, row.at)

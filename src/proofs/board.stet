@@ -113,6 +113,13 @@ spec fn keeps_suggestions(before: Board, after: Board) -> Bool {
     }
 }
 
+spec fn adds_nothing_given_up(before: Board, after: Board, line: Line) -> Bool {
+  every position, taker in after.suggested_to {
+    before.suggested_to.get(position) == some(taker)
+      or line.given_up_by.get(position) != some(taker)
+  }
+}
+
 proof fn hopes_go_to_the_hopeful(line: Line, rows: [Row], board: Board) {
   require every row in rows { is_true(row, line) }
   require every at: Size { rows.count(row => row.at == at) == Int(has_packer(line, at)) }
