@@ -618,3 +618,13 @@ test "a piece that's returned without that advice is suggested again" with scena
     expect suggestion_in(send("ann", "return")).starts_with("pack #38 #39 #40 (")
   })
 }
+
+test "a packer who holds the piece that finishes their box isn't told to wait" with scenarios {
+  with_packers(["ann"], seed: 4763, () => {
+    for tray in [40, 38, 39] { _ = send("ann", "pack {tray}") }
+    expect suggestion_in(send("ann", "take 37"))
+      == "give up the milk cherry square, arrange what's at hand (enough to finish)"
+    for input in ["put 1", "swap 2 3"] { _ = send("ann", input) }
+    expect send("ann", "ship").starts_with("* ann ships box 1!")
+  })
+}
