@@ -91,6 +91,13 @@ spec fn respects_what_was_given_up(board: Board, line: Line) -> Bool {
   }
 }
 
+// Whether nothing on the belt is suggested to a packer whose box and hand are enough to finish.
+spec fn suggests_only_to_the_needy(board: Board, line: Line) -> Bool {
+  every taker in board.suggested_to {
+    if taker is some(at) and line.stations.get(at) is some(station) { not can_finish(station, []) }
+  }
+}
+
 pub fn Board.new(line: Line) -> Board {
   claim never panics except ["deep recursion"]  // The search goes one level down for each slot.
   claim terminates
@@ -98,6 +105,7 @@ pub fn Board.new(line: Line) -> Board {
   claim every row in result.rows { is_true(row, line) }
   claim every row in result.rows { keeps_its_promise(result, row, line) }
   claim respects_what_was_given_up(result, line)
+  claim suggests_only_to_the_needy(result, line)
   claim every at: Size {
     result.rows.count(row => row.at == at) == Int(has_packer(line, at))
   }

@@ -216,6 +216,24 @@ test "giving up what the board says never leaves a packer unable to finish" {
   }
 }
 
+test "a packer whose box and hand are enough is told only to give up what's left over" {
+  var packers = 0
+  for seed in 0..2000 {
+    line = careless_line(seed)
+    board = Board(line)
+    for row in board.rows {
+      order = line.stations[row.at].carton.order
+      if not by_every_likely_row(order, pieces_with(line, row.at, [])) { continue }
+      packers += 1
+      expect row.outlook is :can_finish and board.suggestions(row.at) == []
+      kept = kept_by(line, row)
+      expect kept.size == order.size and can_fill(order, kept)
+    }
+  }
+
+  expect packers >= 100
+}
+
 fn lacks(order: Order, pieces: [Chocolate]) -> Int {
   order.wants.sum(want => max(want.count - pieces.count(piece => piece.has(want.quality)), 0))
 }
