@@ -21,6 +21,7 @@
 12. After `fill`, every piece that was in my box is still in the same slot.
 13. While a station is kept for me, no other name can take it, and its box and order don't change.
 14. A connection plays a shift under one name.
+15. If my box and hand are enough to finish, nothing on the belt is suggested to me.
 
 ## Other rules
 - The belt starts full, at 15 steps a minute. Each box adds 2, up to 300.

@@ -50,7 +50,8 @@ way, but not without that piece. You can still take it, but everyone will hear t
 The board offers one share-out of the belt, and you may find a better one. Packing one piece can
 change the share-out, so you may be told to give up a piece that was suggested. If you `return` a
 piece while you're told to give it up, it isn't suggested to you again, unless it's your only hope.
-That lasts while it stays on that tray and you stay at that station.
+That lasts while it stays on that tray and you stay at that station. If your box and hand hold
+enough to finish, you're suggested nothing from the belt, and told to give up only what's left over.
 
 `fill` follows the board for you, and above it would answer `Packed #38 #39 #40.` It needs an empty
 hand, and puts each piece in your first empty slot, until your box is full or nothing in reach is
@@ -105,6 +106,7 @@ Proved, for every line and order:
   can't finish from what's on its way exactly when that's so.
 - An only hope is always suggested to a packer whose only hope it is. When the board finds that a
   suggestion is enough to finish, you could ship a box from those pieces and the ones you have.
+- If your box and hand are enough to finish, nothing on the belt is suggested to you.
 - A piece that's on record as given up by you is suggested to you only if it's your only hope.
   Keeping that record is only tested.
 - The board is never out of date: it's always the one that the line would give now.

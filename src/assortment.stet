@@ -30,6 +30,26 @@ pub fn find(order: Order, offers: [Offer]) -> List<Offer>? {
   found
 }
 
+// The offers that a packer has already.
+pub fn at_hand(offers: [Offer]) -> List<Offer> { offers.filter(offer => offer.position is none) }
+
+// Uses the belt only if what's at hand isn't enough. Left to itself, `find` would give up any
+// number of later pieces to keep the first.
+pub fn find_at_hand_first(order: Order, offers: [Offer]) -> List<Offer>? {
+  claim (result is not none) == can_be_filled(order, pieces_of(offers))
+  claim if result is some(found) {
+    is_drawn_from(found, offers) and is_assortment(order, pieces_of(found))
+  }
+
+  claim if can_be_filled(order, pieces_of(at_hand(offers))) {
+    result is some(found) and every offer in found { offer.position is none }
+  }
+
+  found = find(order, at_hand(offers)) else return find(order, offers)
+  proof an_assortment_fills_it(order, found, offers)
+  found
+}
+
 fn complete(order: Order, chosen: [Offer], offers: [Offer]) -> List<Offer>? {
   proved require is_a_start(order, chosen)
   claim if result is some(found) {
@@ -74,14 +94,14 @@ fn complete(order: Order, chosen: [Offer], offers: [Offer]) -> List<Offer>? {
 pub fn worth_keeping(order: Order, offers: [Offer]) -> List<Offer> {
   claim every offer in result { offer.position is none }
 
-  var left = offers.filter(offer => offer.position is none), best = List<Offer>()
+  var left = at_hand(offers), best = List<Offer>()
   while left.find_max_by(offer => wants_helped(order, best, offer.piece)) is some(index) {
     next = left.remove(index)
     if fits_a_start(order, best, next.piece) { best.push(next) }
   }
 
   found = find(order, best + unused(offers, best)) else return best
-  found.filter(offer => offer.position is none)
+  at_hand(found)
 }
 
 // For when `find` has no answer. Adds to `settled` the pieces that the packer already has and can

@@ -98,6 +98,13 @@ spec fn suggests_only_to_the_needy(board: Board, line: Line) -> Bool {
   }
 }
 
+// Whether a packer whose box and hand are enough to finish is found to have enough.
+spec fn credits_whats_at_hand(row: Row, line: Line) -> Bool {
+  if line.stations.get(row.at) is some(station) and can_finish(station, []) {
+    row.outlook is :can_finish
+  }
+}
+
 pub fn Board.new(line: Line) -> Board {
   claim never panics except ["deep recursion"]  // The search goes one level down for each slot.
   claim terminates
@@ -106,6 +113,7 @@ pub fn Board.new(line: Line) -> Board {
   claim every row in result.rows { keeps_its_promise(result, row, line) }
   claim respects_what_was_given_up(result, line)
   claim suggests_only_to_the_needy(result, line)
+  claim every row in result.rows { credits_whats_at_hand(row, line) }
   claim every at: Size {
     result.rows.count(row => row.at == at) == Int(has_packer(line, at))
   }
@@ -126,10 +134,12 @@ pub fn Board.new(line: Line) -> Board {
   board.set_hopes_aside(rows)
   spec set_aside = board
   proof hopes_go_to_the_hopeful(line, rows, set_aside)
+  proof only_the_needy_have_hopes(line)
 
   // Whole boxes come next, and those who can't finish share what's left.
-  for edit row in rows {
+  for done, edit row in rows {
     invariant every each_row in rows { keeps_its_promise(board, each_row, line) }
+    invariant every index in 0..done { credits_whats_at_hand(rows[index], line) }
 
     spec before = board
     board.plan_whole_box(line, edit row)
@@ -137,6 +147,8 @@ pub fn Board.new(line: Line) -> Board {
   }
 
   for edit row in rows {
+    invariant every each_row in rows { credits_whats_at_hand(each_row, line) }
+
     spec before = board
     if row.outlook is not :can_finish { board.plan_a_start(line, edit row) }
     proof promises_last(before, board, line)
@@ -191,6 +203,10 @@ fn offers_to(line: Line, at: Size) -> List<Offer> {
   proved require at < line.stations.size
   claim never panics
   claim lists(result, line.stations[at], coming_to(line, at)) and lie_within(result, line.belt.size)
+  claim every kind: Chocolate {
+    supply(assortment.at_hand(result), kind)
+      == (line.stations[at].carton.slots + [line.stations[at].hand]).count_of(some(kind))
+  }
 
   station = line.stations[at]
   var offers = List<Offer>()
@@ -285,7 +301,13 @@ fn Board.suggest(edit self, at: Size, positions: [Size]) {
 // The offers to a station, less those that are suggested to another and those that it gave up. It
 // keeps any only hope that's been set aside for it.
 fn Board.open_offers(self, line: Line, at: Size) -> List<Offer> {
-  proved require at < line.stations.size
+  proved require at < line.stations.size, @suggested_to.size == line.belt.size
+  claim never panics
+  claim every kind: Chocolate { supply(result, kind) <= supply(offers_to(line, at), kind) }
+  claim every kind: Chocolate {
+    supply(assortment.at_hand(result), kind)
+      == supply(assortment.at_hand(offers_to(line, at)), kind)
+  }
 
   offers_to(line, at).filter(offer => {
     position = offer.position else return true
@@ -306,9 +328,12 @@ fn Board.plan_whole_box(edit self, line: Line, edit row: Row) {
   claim keeps_its_promise(self, row, line)
   claim is_true(row, line) and row.at == old row.at
   claim keeps_suggestions(old self, self) and adds_nothing_given_up(old self, self, line)
+  claim credits_whats_at_hand(row, line)
+  claim if suggests_only_to_the_needy(old self, line) { suggests_only_to_the_needy(self, line) }
 
   offers = @open_offers(line, row.at)
-  plan = assortment.find(line.stations[row.at].carton.order, offers) else return
+  proof offers_stand_for_places(assortment.at_hand(offers), line.stations[row.at], [])
+  plan = assortment.find_at_hand_first(line.stations[row.at].carton.order, offers) else return
   proof some_offers_are_enough(offers, line.stations[row.at], coming_to(line, row.at))
   @suggest(row.at, positions_of(plan))
   proof a_plan_is_enough(
@@ -325,8 +350,10 @@ fn Board.plan_whole_box(edit self, line: Line, edit row: Row) {
 
 fn Board.plan_a_start(edit self, line: Line, edit row: Row) {
   proved require row.at < line.stations.size, @suggested_to.size == line.belt.size
+  proved require not can_finish(line.stations[row.at], [])
   claim never panics except ["deep recursion"]
   claim keeps_suggestions(old self, self) and adds_nothing_given_up(old self, self, line)
+  claim if suggests_only_to_the_needy(old self, line) { suggests_only_to_the_needy(self, line) }
 
   order = line.stations[row.at].carton.order
   offers = @open_offers(line, row.at)
@@ -338,5 +365,5 @@ fn Board.plan_a_start(edit self, line: Line, edit row: Row) {
 }
 
 fn spares(offers: [Offer], plan: [Offer]) -> List<Chocolate> {
-  assortment.unused(offers.filter(offer => offer.position is none), plan).map(offer => offer.piece)
+  assortment.unused(assortment.at_hand(offers), plan).map(offer => offer.piece)
 }
