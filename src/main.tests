@@ -566,6 +566,18 @@ test "joining elsewhere frees a kept station, and none is kept for a latecomer" 
   })
 }
 
+test "a rival who races a packer's hang-up and return never gets their station" with scenarios {
+  with_ann_and_bob(seed: 123, () => {
+    for input in ["shift", "fill"] { _ = send("ann", input) }
+    inputs = [("ann", "quit"), ("onlooker", "join di 1"), ("ann again", "join ann")]
+    _ = simulate(only: [], () => tasks.map(inputs, ((name, input)) => send(name, input)))
+    _ = send("ann again", "join ann")  // Her first try may have come before the hang-up.
+    sight = send("ann again", "look")
+    expect sight.contains("STATION 1: ann\n") and sight.contains("Ready!")
+    expect not receive("bob").contains("di steps up")
+  })
+}
+
 test "a connection that has played in a shift can't join it under another name" with scenarios {
   with_packers(["ann", "bob", "cy"], seed: 57, () => {
     for input in ["shift", "leave"] { _ = send("ann", input) }

@@ -88,6 +88,23 @@ def check_board(board):
     assert made == sum(places), board
 
 
+def come_back(packers, onlookers):
+    """In a shift, those who have begun a box leave, and rejoin at once on other connections."""
+    boxes = {n: re.search(r"Box: .*", packer.ask("look"))[0] for n, packer in enumerate(packers, 1)}
+    away = [n for n, box in boxes.items() if n > 1 and re.search(r"\[\w", box)]
+    packers[0].ask("shift 200")
+    for n in away:
+        packers[n - 1].ask("leave")
+        assert f"? You're p{n} until this shift ends." in packers[n - 1].ask("join rival")
+        assert f"? That station is kept for p{n}." in onlookers[0].ask(f"join rival {n}")
+        packers[n - 1], onlookers[n] = onlookers[n], packers[n - 1]
+    assert away and "Every station is taken" in onlookers[0].ask("join rival")
+
+    with ThreadPoolExecutor(STATIONS) as pool:
+        for n, sight in zip(away, pool.map(lambda n: packers[n - 1].ask(f"join p{n}"), away)):
+            assert f"STATION {n}: p{n}\n" in sight and boxes[n] in sight, sight
+
+
 def play():
     packers = [Client() for _ in range(STATIONS)]
     for number, packer in enumerate(packers, 1):
@@ -99,6 +116,7 @@ def play():
         packed = [tray for trays in pool.map(fill, packers) for tray in trays]
     assert len(packed) == len(set(packed)) >= STATIONS, packed
     assert f" 0 held + {len(packed)} boxed " in onlookers[0].ask("board")
+    come_back(packers, onlookers)
 
     boxes, deadline = 0, time.monotonic() + 180
     while boxes < 2:
