@@ -188,22 +188,6 @@ proof fn only_the_needy_have_hopes(line: Line) {
     every position: Size {
       if hopes_for(line, at, position) { not can_finish(line.stations[at], []) }
     }
-  } by {
-    if hopes_for(line, at, position) {
-      trays_never_hurt(line.stations[at], coming_to(line, at).with_item_at(position, none))
-    }
-  }
-}
-
-proof fn trays_never_hurt(station: Station, trays: [Chocolate?]) {
-  claim if can_finish(station, []) { can_finish(station, trays) }
-
-  own = station.carton.slots + [station.hand]
-  less = (own + []).filter_map(place => place)
-  all = (own + trays).filter_map(place => place)
-  prove every kind: Chocolate { less.count_of(kind) <= all.count_of(kind) } by {
-    count_places(own + [], kind)
-    count_places(own + trays, kind)
   }
 }
 
