@@ -177,6 +177,8 @@ fn Game.start_shift(edit self, edit tx: Tx, at: Size, round_length: RoundLength)
 }
 
 fn Game.end_shift(edit self, edit tx: Tx) {
+  claim @shift is none
+
   shift = @shift.take() else return
   @line.free_kept_stations()
   @board = Board(@line)
@@ -340,12 +342,6 @@ fn Game.leave(edit self, edit tx: Tx, guest: GuestId, at: Size) {
 
   @line.leave(at, is_kept: is_starter and @line.stations[at].carton.filled_slots() > 0)
   @board = Board(@line)
-
-  // Only this packer has gone. Saying so steadies the proof that everyone keeps their name.
-  prove every other, station in (old @line).stations {
-    @line.stations[other].packer == if other == at { none } else { station.packer }
-  }
-
   @send_new_alerts(edit tx)
   if not @line.is_staffed() { @end_shift(edit tx) }
 }

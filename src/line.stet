@@ -240,6 +240,7 @@ pub fn Line.join(edit self, take packer: Packer, wanted: Size?) -> Size {
 pub fn Line.leave(edit self, at: Size, is_kept: Bool = false) {
   require at < @stations.size
   claim keeps_to_station(old self, self, at)
+  claim @stations[at].packer is none
 
   if @stations[at].hand.take() is some(piece) { @floor.add(piece) }
 
