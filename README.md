@@ -27,6 +27,7 @@ has joined too:
       4 slots to fill; lacks 3 milk, 2 round
     Suggested: pack #38 #39 #40 (the rest isn't on its way yet)
 
+"3+ milk" means at least three milk pieces.
 You reach five trays, and "gone in" counts steps of the belt. A tray keeps its number as it moves.
 
 | Type | To |
@@ -52,6 +53,8 @@ change the share-out, so you may be told to give up a piece that was suggested. 
 piece while you're told to give it up, it isn't suggested to you again, unless it's your only hope.
 That lasts while it stays on that tray and you stay at that station. If your box and hand hold
 enough to finish, you're suggested nothing from the belt, and told to give up only what's left over.
+"The rest is spoken for" means that you could finish, but only with a piece that's suggested to
+someone else or that you gave up.
 
 `fill` follows the board for you, and above it would answer `Packed #38 #39 #40.` It needs an empty
 hand, and puts each piece in your first empty slot, until your box is full or nothing in reach is
@@ -68,7 +71,7 @@ nearest goes to the farthest.
 
 | Points | For |
 |-|-|
-| +1 | each piece in a box that you ship |
+| +1 | each piece in a box that you ship, whoever packed it and whenever |
 | +1 | a *spare*: an only hope of someone farther along rides out of your reach, and they're the next to take it |
 | -2 | a *snatch*: you take someone else's only hope that isn't also yours, even if you then return it |
 
