@@ -3,13 +3,25 @@ import random
 import tasks
 import server/scenarios { checkpoint, close, send_sigterm, wait, write_bytes, write_bytes_until }
 
-fn with_server(scenario: fn()) {
-  scenarios.run(
-    main,
-    settings: ["--listen", "127.0.0.1:8090", "--stations", "3", "--seed", "1"],
-    scenario,
-  )
+// Runs a scenario on a new server. Any packers have joined it in order, with an onlooker to watch
+// them, and nobody has anything left to read.
+fn with_server(stations: StationCount? = none, seed: Int = 1, packers: [Str] = [], scenario: fn()) {
+  var settings: List<Text> = ["--listen", "127.0.0.1:8090", "--seed", "{seed}"]
+  if stations is some(count) { settings += ["--stations", "{count}"] }
+  scenarios.run(main, settings: settings, () => {
+    for name in packers { _ = send(name, "join {name}") }
+    for name in packers { _ = receive(name) }
+    if not packers.is_empty() { _ = receive("onlooker") }
+    scenario()
+  })
 }
+
+// With seed 57, #36 is Bob's only hope, and about to leave Ann's reach.
+fn with_ann_and_bob(seed: Int = 57, scenario: fn()) {
+  with_server(seed: seed, packers: ["ann", "bob"], scenario)
+}
+
+const step = 4s  // at the belt's starting speed
 
 // Sends a line on the named connection, and returns all that has arrived since the last call.
 fn send(connection: Str, text: Str) -> Text {
@@ -18,8 +30,13 @@ fn send(connection: Str, text: Str) -> Text {
 
 fn receive(connection: Str) -> Text { write_bytes(connection, "", 100ms).bytes().utf8_lossy() }
 
+// The advice in a reply.
+fn suggestion_in(reply: Str) -> Str {
+  (reply.cut_text("Suggested: ").1 else panic("nothing is suggested")).cut('\n').0
+}
+
 test "players join and leave at will" with scenarios {
-  with_server(() => {
+  with_server(stations: 3, () => {
     expect receive("ann").starts_with("DOWN THE CHOCOLATE BELT\n")
     expect send("ann", "leave") == "? You need a station first. Type `join NAME`.\n"
     expect send("ann", "join ann 2").starts_with("* ann steps up to station 2.\n")
@@ -33,7 +50,7 @@ test "players join and leave at will" with scenarios {
 }
 
 test "players who join at once get a station each, until the line is full" with scenarios {
-  with_server(() => {
+  with_server(stations: 3, () => {
     replies = simulate(only: [], () => tasks.map_index(4, i => send("p{i}", "join p{i}")))
     expect replies.count(reply => reply.contains("? Every station is taken.")) == 1
     for station in 1..=3 {
@@ -43,7 +60,7 @@ test "players who join at once get a station each, until the line is full" with 
 }
 
 test "a station is freed however its connection ends" with scenarios {
-  with_server(() => {
+  with_server(stations: 3, () => {
     _ = send("ann", "join ann")
     wait(10m)
     _ = send("bob", "help")
@@ -59,7 +76,7 @@ test "a station is freed however its connection ends" with scenarios {
 }
 
 test "a typo is forgiven, but a web page can't play" with scenarios {
-  with_server(() => {
+  with_server(stations: 3, () => {
     expect send("ann", "jion ann").ends_with("? That isn't a command. Try `help`.\n")
     expect write_bytes("page", "POST / HTTP/1.1\r\nHost: a\r\n\r\njoin page\n", 1s).is_closed()
     expect send("ann", "join ann").starts_with("* ann steps up to station 1.\n")
@@ -67,7 +84,7 @@ test "a typo is forgiven, but a web page can't play" with scenarios {
 }
 
 test "a shutdown says goodbye, and doesn't wait for the players" with scenarios {
-  with_server(() => {
+  with_server(stations: 3, () => {
     _ = send("ann", "join ann")
     since = checkpoint()
     send_sigterm()
@@ -78,7 +95,7 @@ test "a shutdown says goodbye, and doesn't wait for the players" with scenarios 
 }
 
 test "the belt brings a tray every four seconds, and rests while the line is empty" with scenarios {
-  with_server(() => {
+  with_server(stations: 3, () => {
     wait(1m)
     expect send("ann", "join ann").contains("In reach:\n  #15 ")
     wait(8s)
@@ -89,7 +106,7 @@ test "the belt brings a tray every four seconds, and rests while the line is emp
 }
 
 test "a piece taken upstream leaves an empty tray for the next station" with scenarios {
-  with_server(() => {
+  with_server(stations: 3, () => {
     _ = send("ann", "join ann")
     _ = send("bob", "join bob")
     expect send("bob", "take 11") == "? That tray isn't in your reach.\n"
@@ -101,7 +118,7 @@ test "a piece taken upstream leaves an empty tray for the next station" with sce
 }
 
 test "a pack that's refused leaves the piece on the belt" with scenarios {
-  with_server(() => {
+  with_server(stations: 3, () => {
     _ = send("ann", "join ann")
     before = send("ann", "look")
     expect send("ann", "pack 11 9") == "? Your box doesn't have that slot.\n"
@@ -113,7 +130,7 @@ test "a pack that's refused leaves the piece on the belt" with scenarios {
 }
 
 test "packers talk to everyone, and onlookers only listen" with scenarios {
-  with_server(() => {
+  with_server(stations: 3, () => {
     _ = send("ann", "join ann")
     expect send("cy", "say hi").ends_with("? You need a station first. Type `join NAME`.\n")
     expect send("ann", "say Hands off #12") == "<ann> Hands off #12\n"
@@ -122,7 +139,7 @@ test "packers talk to everyone, and onlookers only listen" with scenarios {
 }
 
 test "quiet turns arrivals off and on again" with scenarios {
-  with_server(() => {
+  with_server(stations: 3, () => {
     _ = send("ann", "join ann\nquiet")
     wait(10s)
     expect not send("ann", "quiet").contains("> #")
@@ -132,7 +149,7 @@ test "quiet turns arrivals off and on again" with scenarios {
 }
 
 test "a flood is slowed, and holds nobody else up" with scenarios {
-  with_server(() => {
+  with_server(stations: 3, () => {
     _ = receive("bob")
     _ = receive("ann")
     wait(5s)  // Ann saves up a whole burst.
@@ -147,7 +164,7 @@ test "a flood is slowed, and holds nobody else up" with scenarios {
 test "a flood is no faster however it's split among connections, one after another" with scenarios {
   noise = each("say hi\nsay hi\n", "leave\njoin ann\n")
   calls = each(1, 3, 30, 150)
-  with_server(() => {
+  with_server(stations: 3, () => {
     _ = receive("bob")
     since = checkpoint()
     for call in 0..calls {
@@ -171,7 +188,7 @@ fn send_and_listen(connection: Str, lines: Str, span: Duration) -> Text {
 test "whatever a packer is typing, they hear all of the others' talk, and stay" with scenarios {
   // 140 whole lines are enough to be slowed.
   typing = each("", "x", "look\n", "swap 1 2\n", "ship\n", "typo\n").repeat(each(1, 140))
-  with_server(() => {
+  with_server(stations: 3, () => {
     for i in 0..3 { _ = send("p{i}", "join p{i}") }
     wait(5s)
     heard = tasks.map_index(3, i => {
@@ -186,7 +203,7 @@ test "whatever a packer is typing, they hear all of the others' talk, and stay" 
 }
 
 test "a packer whose link stalls for a moment isn't put out by the others' talk" with scenarios {
-  with_server(() => {
+  with_server(stations: 3, () => {
     for i in 0..3 { _ = send("p{i}", "join p{i}") }
     wait(5s)
     _ = tasks.map_index(2, i => send_and_listen("p{i}", long_speech.repeat(160), 4s))
@@ -196,7 +213,7 @@ test "a packer whose link stalls for a moment isn't put out by the others' talk"
 }
 
 test "a packer who stops reading is dropped, and the others carry on" with scenarios {
-  with_server(() => {
+  with_server(stations: 3, () => {
     _ = send("bob", "join bob")
     _ = send("ann", "join ann")
     for _ in 0..500 {
@@ -234,7 +251,7 @@ fn follow_the_board(name: Str, seed: Int) -> Int {
 }
 
 test "packers who follow the board at the same time all ship boxes" with scenarios {
-  with_server(() => {
+  with_server(stations: 3, () => {
     boxes = tasks.map_index(3, i => follow_the_board("p{i}", i))
     expect boxes.all(count => count > 0)
 
@@ -245,21 +262,6 @@ test "packers who follow the board at the same time all ship boxes" with scenari
     expect (receive("p0").count("> #") - speed).abs() <= 1
   })
 }
-
-// These packers have joined a line of 8 stations, in order, and nobody has anything left to read.
-fn with_packers(names: [Str], seed: Int, scenario: fn()) {
-  scenarios.run(main, settings: ["--listen", "127.0.0.1:8090", "--seed", "{seed}"], () => {
-    for name in names { _ = send(name, "join {name}") }
-    for name in names { _ = receive(name) }
-    _ = receive("onlooker")
-    scenario()
-  })
-}
-
-// With seed 57, #36 is Bob's only hope, and about to leave Ann's reach.
-fn with_ann_and_bob(seed: Int = 57, scenario: fn()) { with_packers(["ann", "bob"], seed, scenario) }
-
-const step = 4s
 
 const both_at_zero = """
   1. ann: score 0 (shipped 0, spared 0, snatched 0)
@@ -397,7 +399,7 @@ test "a spare counts once, and only if the piece was let by in the shift" with s
 }
 
 test "packers who ask for a shift at once start just one, and all hear which" with scenarios {
-  with_server(() => {
+  with_server(stations: 3, () => {
     for i in 0..3 { _ = send("p{i}", "join p{i}") }
     replies = simulate(only: [], () => tasks.map_index(3, i => send("p{i}", "shift {i + 10}")))
     expect replies.count(reply => reply.contains("? A shift is already under way.")) == 2
@@ -526,7 +528,7 @@ test "a neighbor who acts at the same time comes before a fill or after it" with
 const kept_for_ann = "? That station is kept for ann.\n"
 
 test "a packer whose connection drops in a shift comes back to their box" with scenarios {
-  with_packers(["ann", "bob", "cy"], seed: 123, () => {
+  with_server(seed: 123, packers: ["ann", "bob", "cy"], () => {
     for input in ["shift", "fill"] { _ = send("ann", input) }
     close("ann")
     expect receive("bob").ends_with("* ann leaves station 1.\n")
@@ -544,7 +546,7 @@ test "a packer whose connection drops in a shift comes back to their box" with s
 }
 
 test "bells pass a kept station by, and it's free once the shift ends" with scenarios {
-  with_packers(["ann", "bob", "cy"], seed: 123, () => {
+  with_server(seed: 123, packers: ["ann", "bob", "cy"], () => {
     for input in ["shift 1", "fill", "leave"] { _ = send("ann", input) }
     wait(step)
     expect receive("cy").contains("STATION 2: cy\n") and receive("bob").contains("STATION 3: bob\n")
@@ -557,7 +559,7 @@ test "bells pass a kept station by, and it's free once the shift ends" with scen
 }
 
 test "joining elsewhere frees a kept station, and none is kept for a latecomer" with scenarios {
-  with_packers(["ann", "bob", "cy"], seed: 123, () => {
+  with_server(seed: 123, packers: ["ann", "bob", "cy"], () => {
     for input in ["shift", "fill", "leave", "join ann 5"] { _ = send("ann", input) }
     sight = send("di", "join di")
     expect sight.contains("STATION 1: di\n") and sight.contains("Ready!")
@@ -579,7 +581,7 @@ test "a rival who races a packer's hang-up and return never gets their station" 
 }
 
 test "a connection that has played in a shift can't join it under another name" with scenarios {
-  with_packers(["ann", "bob", "cy"], seed: 57, () => {
+  with_server(seed: 57, packers: ["ann", "bob", "cy"], () => {
     for input in ["shift", "leave"] { _ = send("ann", input) }
     expect send("ann", "board").contains("Free stations: 1 4 5 6 7 8\n")
     refusal = "? You're ann until this shift ends.\n"
@@ -592,7 +594,7 @@ test "a connection that has played in a shift can't join it under another name" 
 }
 
 test "a connection can change its name between shifts" with scenarios {
-  with_packers(["ann", "bob", "cy"], seed: 57, () => {
+  with_server(seed: 57, packers: ["ann", "bob", "cy"], () => {
     _ = send("ann", "leave")
     expect send("ann", "join x").starts_with("* x steps up to station 1.\n")
     for input in ["shift 1", "leave"] { _ = send("ann", input) }
@@ -603,13 +605,8 @@ test "a connection can change its name between shifts" with scenarios {
   })
 }
 
-// The advice in a reply.
-fn suggestion_in(reply: Str) -> Str {
-  (reply.cut_text("Suggested: ").1 else panic("nothing is suggested")).cut('\n').0
-}
-
 test "a piece that's returned on the board's advice isn't suggested again" with scenarios {
-  with_packers(["ann", "bob", "cy"], seed: 4814, () => {
+  with_server(seed: 4814, packers: ["ann", "bob", "cy"], () => {
     _ = send("bob", "fill")
     held = send("bob", "lift 3")
     expect held.contains("Hand: dark toffee heart\n")
@@ -632,7 +629,7 @@ test "a piece that's returned without that advice is suggested again" with scena
 }
 
 test "a packer who holds the piece that finishes their box isn't told to wait" with scenarios {
-  with_packers(["ann"], seed: 4763, () => {
+  with_server(seed: 4763, packers: ["ann"], () => {
     for tray in [40, 38, 39] { _ = send("ann", "pack {tray}") }
     expect suggestion_in(send("ann", "take 37"))
       == "give up the milk cherry square, arrange what's at hand (enough to finish)"
