@@ -105,6 +105,26 @@ test "the belt brings a tray every four seconds, and rests while the line is emp
   })
 }
 
+test "the board shows a ready box, and the belt eases 60 steps after it ships" with scenarios {
+  with_ann_and_bob(seed: 123, () => {
+    _ = send("ann", "fill")
+    rows = send("ann", "board").lines().map(row => Text(row))
+    expect rows[1].starts_with("1. ann: ") and rows[2] == "   ready to ship"
+    expect rows[3].starts_with("2. bob: ")
+
+    _ = send("ann", "ship")
+    wait(4m)
+    news = "* Nothing is shipping. The belt eases to 16 steps a minute.\n"
+    expect receive("onlooker").ends_with("The belt is up to 17 steps a minute.\n{news}")
+    for name in ["ann", "bob"] {
+      // Each step brings one tray, and a step's news comes just before it.
+      heard = receive(name)
+      expect heard.count("Nothing is shipping") == 1 and heard.contains("{news}> #")
+      expect heard.cut_text(news).0.count("> #") == 59
+    }
+  })
+}
+
 test "a piece taken upstream leaves an empty tray for the next station" with scenarios {
   with_server(stations: 3, () => {
     _ = send("ann", "join ann")
@@ -114,6 +134,38 @@ test "a piece taken upstream leaves an empty tray for the next station" with sce
     expect send("ann", "eat").starts_with("You eat the ")
     wait(4s)
     expect receive("bob").contains("> #11 -\n")
+  })
+}
+
+test "the board counts a piece that's dropped and one that's eaten" with scenarios {
+  with_ann_and_bob(() => {
+    _ = send("ann", "t 37")
+    expect send("ann", "drop").starts_with("The dark mint heart rolls under the belt.\n")
+    _ = send("ann", "t 38")
+    expect send("ann", "eat").starts_with("You eat the white toffee round. Nobody saw.\n")
+    expect send("ann", "b")
+      .ends_with("\n45 made = 43 on the belt + 0 held + 0 boxed + 1 eaten + 1 on the floor\n")
+  })
+}
+
+test "a full box takes another piece only in exchange for one" with scenarios {
+  with_ann_and_bob(() => {
+    for tray in 36..=39 { _ = send("ann", "p {tray}") }
+    expect send("ann", "p 40") == "? Your box is full. Name a slot to exchange with.\n"
+    reply = send("ann", "p 40 1")
+    expect reply.contains("Box: 1[milk mint square] ")
+    expect reply.contains("\nHand: dark toffee round\n")
+    expect send("ann", "r").starts_with("It rides on as #36 dark toffee round.\n")
+  })
+}
+
+test "a piece stays in the hand if there's no empty tray to return it to" with scenarios {
+  with_ann_and_bob(() => {
+    _ = send("ann", "t 36")
+    wait(step)
+    expect receive("ann").count("> #") == 1
+    expect send("ann", "r") == "? There's no empty tray in your reach.\n"
+    expect send("ann", "l").contains("\nHand: dark toffee round\n")
   })
 }
 
@@ -145,6 +197,15 @@ test "quiet turns arrivals off and on again" with scenarios {
     expect not send("ann", "quiet").contains("> #")
     wait(4s)
     expect receive("ann").contains("> #")
+  })
+}
+
+test "quiet says which way it has turned, and ? is short for help" with scenarios {
+  with_ann_and_bob(() => {
+    expect send("ann", "quiet") == "You won't see trays arrive. Press Enter to look.\n"
+    expect send("ann", "quiet") == "You'll see each tray arrive.\n"
+    help = send("ann", "help")
+    expect help.starts_with("join NAME") and send("ann", "?") == help
   })
 }
 
@@ -618,6 +679,21 @@ test "a piece that's returned on the board's advice isn't suggested again" with 
     expect not suggestion_in(reply).contains("#31")
     _ = send("bob", "fill")
     expect send("bob", "look").contains("\n  #31 dark toffee heart ")
+  })
+}
+
+test "a bell doesn't forget what a packer who's alone gave up" with scenarios {
+  with_ann_and_bob(seed: 83, () => {
+    _ = send("ann", "shift 1")
+    _ = send("bob", "leave")
+    _ = send("ann", "fill")
+    expect suggestion_in(send("ann", "take 40")).contains("give up the milk toffee round")
+    expect send("ann", "return").starts_with("It rides on as #37 milk toffee round.\n")
+    _ = send("ann", "eat 1")
+    wait(step)
+    heard = receive("ann")
+    expect heard.contains("* The bell rings: round 2 of 2.\nSTATION 1: ann\n")
+    expect suggestion_in(heard) == "pack #41 #42 #45 (enough to finish)"
   })
 }
 
