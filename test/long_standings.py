@@ -1,30 +1,12 @@
 #!/usr/bin/env python3
 """Latecomers make the standings longer than an outbox, and everyone still gets them."""
 import itertools
-import os
 import re
-import socket
-import subprocess
 import time
 
+from harness import Client, server
+
 CALLERS = 100
-PORT = int(os.environ["PORT"])
-
-
-class Client:
-    def __init__(self):
-        self.socket = socket.create_connection(("127.0.0.1", PORT), timeout=30)
-        self.lines = self.socket.makefile()
-
-    def ask(self, command):
-        """Returns all that arrives up to the end of the reply, which a bad command marks."""
-        self.socket.sendall(f"{command}\nover\n".encode())
-        is_reply = lambda line: not line.startswith("? That isn't a command.")
-        return "".join(itertools.takewhile(is_reply, self.lines))
-
-    def hang_up(self):
-        self.lines.close()
-        self.socket.close()
 
 
 def play():
@@ -58,10 +40,5 @@ def play():
 
 
 # With this seed, an only hope soon passes a free station.
-arguments = ["--listen", f"127.0.0.1:{PORT}", "--stations", "19", "--seed", "3"]
-server = subprocess.Popen([os.environ["PROGRAM"], *arguments], stdout=subprocess.PIPE)
-try:
-    assert server.stdout.readline().startswith(b"listening on")
+with server(stations=19, seed=3):
     play()
-finally:
-    server.kill()

@@ -1,32 +1,14 @@
 #!/usr/bin/env python3
 """Plays the built server over real sockets, on the longest line that it allows."""
 import itertools
-import os
 import re
-import socket
-import subprocess
 import time
 from concurrent.futures import ThreadPoolExecutor
 
+from harness import Client, server
+
 STATIONS = 19
 ONLOOKERS = 200
-PORT = int(os.environ["PORT"])
-
-
-class Client:
-    def __init__(self):
-        self.socket = socket.create_connection(("127.0.0.1", PORT), timeout=30)
-        self.lines = self.socket.makefile()
-
-    def ask(self, command):
-        """Returns all that arrives up to the end of the reply, which a bad command marks."""
-        self.socket.sendall(f"{command}\nover\n".encode())
-        reply = ""
-        for line in self.lines:
-            if line.startswith("? That isn't a command."):
-                return reply
-            reply += line
-        raise AssertionError(f"the server hung up after: {reply}")
 
 
 def meets(row, order):
@@ -128,12 +110,5 @@ def play():
         assert f"THE BOARD: {boxes} boxes shipped" in onlooker.ask("board")
 
 
-arguments = ["--listen", f"127.0.0.1:{PORT}", "--stations", str(STATIONS), "--seed", "1"]
-server = subprocess.Popen([os.environ["PROGRAM"], *arguments], stdout=subprocess.PIPE)
-try:
-    assert server.stdout.readline().startswith(b"listening on")
+with server(STATIONS, seed=1):
     play()
-    server.terminate()
-    assert server.wait(10) == 0
-finally:
-    server.kill()
