@@ -1,9 +1,9 @@
 // Finds pieces that would fill an order. Arranging them is left to the packer: a row can keep
 // matching pieces apart exactly when no more than half of it, rounded up, match each other.
-import ./arrangement { arranged, boxed, having, is_assortment, matching }
-import ./bag { is_drawn_from }
 import ./carton { Order, Want, meets }
 import ./chocolate { Chocolate }
+import ./proofs/arrangement { arranged, boxed, having, is_assortment, matching }
+import ./proofs/bag { is_drawn_from }
 
 part proofs/assortment
 

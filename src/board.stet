@@ -1,11 +1,11 @@
 // The shared board works out who can still finish, which pieces they can't finish without, and who
 // should take what. It only advises: anyone may take anything that they can reach.
-import ./arrangement
 import ./assortment { Offer, can_be_filled, pieces_of }
-import ./bag { is_drawn_from }
 import ./carton { Order }
 import ./chocolate { Chocolate }
 import ./line { Line, Station, reach, reach_end }
+import ./proofs/arrangement
+import ./proofs/bag { is_drawn_from }
 
 part proofs/board
 
@@ -175,27 +175,9 @@ pub fn Board.suggestions(self, at: Size) -> List<Size> {
   positions
 }
 
-pub proof fn no_piece_is_suggested_twice(board: Board, one: Size, other: Size) {
-  require one != other
-  claim every position in board.suggestions(one) { not board.suggestions(other).has(position) }
-}
-
 // The stations whose only hope is at this position.
 pub fn Board.hoping_for(self, position: Size) -> List<Size> {
   @rows.filter(row => row.hopes.has(position)).map(row => row.at)
-}
-
-pub proof fn only_hopes_are_real_and_none_is_missed(
-  line: Line,
-  board: Board,
-  at: Size,
-  position: Size,
-) {
-  require board == Board(line)
-  claim board.hoping_for(position).has(at) == hopes_for(line, at, position)
-
-  prove board.hoping_for(position).has(at)
-    == any row in board.rows { row.at == at and row.hopes.has(position) }
 }
 
 // All that a packer could still use: their box, their hand, and then the belt, soonest first.

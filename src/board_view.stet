@@ -3,6 +3,8 @@ import ./board { Board, Outlook, Row }
 import ./line { Line, station_reaching }
 import ./view
 
+part proofs/board_view
+
 // The board is the same for everyone who looks at it.
 pub fn whole(line: Line, board: Board) -> Text {
   boxes = line.boxes_shipped.with_noun("box", "boxes")
@@ -27,13 +29,6 @@ pub fn whole(line: Line, board: Board) -> Text {
 // The trays that are suggested to a station, as players see them.
 fn suggested_labels(line: Line, board: Board, at: Size) -> List<Text> {
   board.suggestions(at).map(position => view.tray_label(line, position))
-}
-
-pub proof fn no_label_is_suggested_twice(line: Line, board: Board, one: Size, other: Size) {
-  require board.suggested_to.size == line.belt.size, one != other
-  claim every label in suggested_labels(line, board, one) {
-    not suggested_labels(line, board, other).has(label)
-  }
 }
 
 pub fn advice(line: Line, board: Board, row: Row) -> Text {

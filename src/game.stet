@@ -18,6 +18,8 @@ import ./station_view { Alert }
 import ./view
 import ./wording
 
+part proofs/game
+
 pub shared port Shared = SharedState<Game>
 
 pub type Game {
@@ -242,11 +244,6 @@ spec fn plays_as(game: Game, guest: GuestId, player: Text) -> Bool {
       or (shift.absentees.get(guest) is some(name) and key_of(name) == player))
 }
 
-pub proof fn a_packer_plays_as_their_name(game: Game, at: Size, packer: Packer) {
-  require game.shift is not none, game.line.stations.get(at)?.packer == some(packer)
-  claim plays_as(game, packer.guest, key_of(packer.name))
-}
-
 spec fn keeps_name(before: Game, after: Game, guest: GuestId) -> Bool {
   every player: Text {
     if plays_as(before, guest, player) { after.shift is none or plays_as(after, guest, player) }
@@ -449,11 +446,6 @@ spec fn is_snatch(line: Line, board: Board, at: Size, tray: Int) -> Bool {
       and board.hoping_for(position).any(other => other != at)
       and not board.hoping_for(position).has(at)
   }
-}
-
-proof fn a_suggestion_is_no_snatch(game: Game, at: Size, position: Size) {
-  require position < game.line.belt.size, game.board.suggestions(at).has(position)
-  claim not is_snatch(game.line, game.board, at, game.line.tray_number(position))
 }
 
 // Taking someone else's only hope is allowed, but everyone hears of it.

@@ -2,6 +2,8 @@
 import ./carton { Carton, Order }
 import ./line { Line }
 
+part proofs/view
+
 // A tray's number and what's on it, as in "#42 dark nut heart".
 pub fn tray(line: Line, position: Size) -> Text {
   contents = line.belt[position]?.name() else "-"
@@ -10,11 +12,6 @@ pub fn tray(line: Line, position: Size) -> Text {
 
 pub fn tray_label(line: Line, position: Size) -> Text {
   "#{line.tray_number(position).zero_pad(2)}"
-}
-
-pub proof fn no_two_trays_share_a_label(line: Line, one: Size, other: Size) {
-  require one < line.belt.size, other < line.belt.size, one != other
-  claim tray_label(line, one) != tray_label(line, other)
 }
 
 pub fn hand(line: Line, at: Size) -> Text { "Hand: {line.stations[at].hand?.name() else "empty"}" }

@@ -1,5 +1,23 @@
 part of board
 
+pub proof fn no_piece_is_suggested_twice(board: Board, one: Size, other: Size) {
+  require one != other
+  claim every position in board.suggestions(one) { not board.suggestions(other).has(position) }
+}
+
+pub proof fn only_hopes_are_real_and_none_is_missed(
+  line: Line,
+  board: Board,
+  at: Size,
+  position: Size,
+) {
+  require board == Board(line)
+  claim board.hoping_for(position).has(at) == hopes_for(line, at, position)
+
+  prove board.hoping_for(position).has(at)
+    == any row in board.rows { row.at == at and row.hopes.has(position) }
+}
+
 spec fn supply(offers: [Offer], kind: Chocolate) -> Int {
   offers.count(offer => offer.piece == kind)
 }

@@ -1,7 +1,7 @@
 // Why a search for pieces needn't try arranging them: a row can keep matching pieces apart exactly
 // when no more than half of it, rounded up, match each other. Nothing here is built.
-import ./carton { Order, meets }
-import ./chocolate { Chocolate, Quality }
+import ../carton { Order, meets }
+import ../chocolate { Chocolate, Quality }
 
 pub spec fn having(pieces: [Chocolate], quality: Quality) -> Int {
   pieces.count(piece => piece.has(quality))
