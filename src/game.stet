@@ -8,9 +8,10 @@ import ./command { Command, Move }
 import ./guests { Guests }
 import ./kitchen { Kitchen }
 import ./line {
-  GuestId, Line, Packer, Refusal, Station, StationCount, has_freed, has_rotated, reach, reach_end,
+  GuestId, Line, Packer, Station, StationCount, has_freed, has_rotated, reach, reach_end,
   station_reaching,
 }
+import ./refusals { Refusal }
 import ./scores { key_of }
 import ./shift { RoundLength, Shift }
 import ./shift_view

@@ -1,6 +1,7 @@
 // The packing line and its rules. Stations and belt positions count from 0, at the kitchen's end.
 import ./carton { Carton, Order, meets }
 import ./chocolate { Chocolate }
+import ./refusals { Refusal }
 
 part proofs/line
 
@@ -38,28 +39,6 @@ pub fn Station.is_free(self) -> Bool { @packer is none and @kept_for is none }
 fn Station.is_kept_for(self, name: Str) -> Bool {
   @kept_for is some(owner) and owner.equals_no_case_ascii(name)
 }
-
-// Why the line won't do what a player asked.
-pub type Refusal =
-  | not_joined
-  | already_joined
-  | name_fixed(name: Text)
-  | name_taken
-  | no_such_station
-  | station_taken
-  | station_kept(name: Text)
-  | line_full
-  | out_of_reach
-  | tray_empty
-  | no_empty_tray
-  | hand_full
-  | hand_empty
-  | no_such_slot
-  | slot_empty
-  | carton_full
-  | nothing_to_pack
-  | not_ready
-  | shift_under_way
 
 // Chocolates that only need counting. Just the proofs know which ones they are.
 pub type Pile { pub readonly count: Size = 0, pieces: ProofOnly<List<Chocolate>> = proof_only([]) }

@@ -1,6 +1,6 @@
 // The fixed things that the server says.
 import ./command { Mistake }
-import ./line { Refusal }
+import ./refusals { Refusal }
 
 pub const welcome = """
   DOWN THE CHOCOLATE BELT
