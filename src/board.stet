@@ -180,6 +180,15 @@ pub fn Board.hoping_for(self, position: Size) -> List<Size> {
   @rows.filter(row => row.hopes.has(position)).map(row => row.at)
 }
 
+// The board gives a packer no advice while their box is ready.
+pub fn has_advice_for(line: Line, at: Size) -> Bool { not line.stations[at].carton.is_ready() }
+
+// Whether a packer is advised to give up the piece that they hold.
+pub fn Board.advises_giving_up_hand(self, line: Line, at: Size) -> Bool {
+  piece = line.stations[at].hand else return false
+  has_advice_for(line, at) and @rows.any(row => row.at == at and row.spares.has(piece))
+}
+
 // All that a packer could still use: their box, their hand, and then the belt, soonest first.
 fn offers_to(line: Line, at: Size) -> List<Offer> {
   proved require at < line.stations.size

@@ -1,5 +1,5 @@
 // Puts the board into words.
-import ./board { Board, Outlook, Row }
+import ./board { Board, Outlook, Row, has_advice_for }
 import ./line { Line, station_reaching }
 import ./view
 
@@ -13,7 +13,7 @@ pub fn whole(line: Line, board: Board) -> Text {
     carton = line.stations[row.at].carton
     rows.push("{row.at + 1}. {line.name_at(row.at)}: {view.requirements(carton.order)}")
     rows.push("   {if carton.is_ready() { "ready to ship" } else { view.faults(carton) }}")
-    if not carton.is_ready() { rows.push("   {advice(line, board, row)}") }
+    if has_advice_for(line, row.at) { rows.push("   {advice(line, board, row)}") }
   }
 
   for position in 0..line.belt.size {

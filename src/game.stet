@@ -338,7 +338,8 @@ fn Game.leave(edit self, edit tx: Tx, guest: GuestId, at: Size) {
     shift.absentees.put(guest, name)
   }
 
-  @line.leave(at, is_kept: is_starter and @line.stations[at].carton.filled_slots() > 0)
+  has_begun_a_box = @line.stations[at].carton.filled_slots() > 0
+  if is_starter and has_begun_a_box { @line.leave_and_keep(at) } else { @line.leave(at) }
   @board = Board(@line)
   @send_new_alerts(edit tx)
   if not @line.is_staffed() { @end_shift(edit tx) }
@@ -363,7 +364,8 @@ fn Game.move(edit self, edit tx: Tx, guest: GuestId, move: Move) {
     :lift(slot) => line.lift(at, slot)
     :swap_slots(one, other) => line.swap_slots(at, one, other)
     :put_back => {
-      position = line.put_back(at, is_given_up: station_view.says_to_give_up_hand(line, @board, at))
+      is_advised = @board.advises_giving_up_hand(@line, at)
+      position = if is_advised { line.give_up(at) } else { line.put_back(at) }
       @guests.tell(edit tx, guest, "It rides on as {view.tray(line, position)}.")
     }
     :eat(from) => {

@@ -211,22 +211,30 @@ pub fn Line.join(edit self, take packer: Packer, wanted: Size?) -> Size {
   at
 }
 
-// What the packer was holding falls on the floor. Their box stays for whoever comes next, unless
-// the station is kept for them.
-pub fn Line.leave(edit self, at: Size, is_kept: Bool = false) {
+// What the packer was holding falls on the floor. Their box stays for whoever comes next.
+pub fn Line.leave(edit self, at: Size) {
   require at < @stations.size
   claim keeps_to_station(old self, self, at)
   claim @stations[at].packer is none
 
   if @stations[at].hand.take() is some(piece) { @floor.add(piece) }
-
-  if is_kept { @stations[at].kept_for = @name_at(at) }
   @stations[at].packer = none
   for edit giver in @given_up_by {
     if giver == at { giver = none }
   }
 
   if not @is_staffed() { @reset_speed() }
+}
+
+// The packer leaves, but the station and its box are kept for them.
+pub fn Line.leave_and_keep(edit self, at: Size) {
+  require at < @stations.size
+  claim keeps_to_station(old self, self, at)
+  claim @stations[at].packer is none
+
+  name = @name_at(at)
+  @leave(at)
+  @stations[at].kept_for = name
 }
 
 // Whether no station is kept any longer, and they're otherwise as they were.
@@ -350,7 +358,7 @@ fn Line.find_in_reach(self, at: Size, number: Int) -> Size? {
 }
 
 // Puts the held piece on the empty tray in reach that's farthest along, and returns its position.
-pub fn Line.put_back(edit self, at: Size, is_given_up: Bool = false) -> Size {
+pub fn Line.put_back(edit self, at: Size) -> Size {
   require at < @stations.size
   claim keeps_to_station(old self, self, at)
 
@@ -359,7 +367,16 @@ pub fn Line.put_back(edit self, at: Size, is_given_up: Bool = false) -> Size {
   offset = stretch.find_last_where(tray => tray is none) else fail Refusal.no_empty_tray
   position = reach_start(at) + offset
   @belt[position] = @stations[at].hand.take()
-  if is_given_up { @given_up_by[position] = at }
+  position
+}
+
+// Puts the held piece back, and records that this packer gave it up. Returns its position.
+pub fn Line.give_up(edit self, at: Size) -> Size {
+  require at < @stations.size
+  claim keeps_to_station(old self, self, at)
+
+  position = @put_back(at)
+  @given_up_by[position] = at
   position
 }
 

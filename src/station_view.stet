@@ -1,5 +1,5 @@
 // What a packer sees from their station, with the board's notes on it.
-import ./board { Board }
+import ./board { Board, has_advice_for }
 import ./board_view
 import ./line { GuestId, Line, reach_end, reach_start }
 import ./view
@@ -23,16 +23,9 @@ pub fn whole(line: Line, board: Board, at: Size) -> Text {
 
 // The packer's box, and what to do next.
 pub fn bench(line: Line, board: Board, at: Size) -> Text {
-  if line.stations[at].carton.is_ready() { return view.bench(line, at) }
+  if not has_advice_for(line, at) { return view.bench(line, at) }
   row = board.rows.first_where(row => row.at == at) else panic("the station has no packer")
   "{view.bench(line, at)}\n{board_view.advice(line, board, row)}"
-}
-
-// Whether `bench` tells the packer to give up the piece that they hold.
-pub fn says_to_give_up_hand(line: Line, board: Board, at: Size) -> Bool {
-  piece = line.stations[at].hand else return false
-  not line.stations[at].carton.is_ready()
-    and board.rows.any(row => row.at == at and row.spares.has(piece))
 }
 
 // What a packer is told when a step brings a tray into reach.
