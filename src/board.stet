@@ -17,8 +17,8 @@ pub type Outlook =
 pub data Row {
   at: Size,
   outlook: Outlook,
-  hopes: List<Size> = [],        // the belt positions of this packer's only hopes
-  spares: List<Chocolate> = [],  // what they have that the suggestion doesn't use
+  hopes: List<Size> = [],            // the belt positions of this packer's only hopes
+  to_give_up: List<Chocolate> = [],  // what they have that the suggestion doesn't use
 }
 
 pub type Board {
@@ -186,7 +186,7 @@ pub fn has_advice_for(line: Line, at: Size) -> Bool { not line.stations[at].cart
 // Whether a packer is advised to give up the piece that they hold.
 pub fn Board.advises_giving_up_hand(self, line: Line, at: Size) -> Bool {
   piece = line.stations[at].hand else return false
-  has_advice_for(line, at) and @rows.any(row => row.at == at and row.spares.has(piece))
+  has_advice_for(line, at) and @rows.any(row => row.at == at and row.to_give_up.has(piece))
 }
 
 // All that a packer could still use: their box, their hand, and then the belt, soonest first.
@@ -335,7 +335,7 @@ fn Board.plan_whole_box(edit self, line: Line, edit row: Row) {
     line.stations[row.at],
     coming_to(line, row.at),
   )
-  row.spares = spares(offers, plan)
+  row.to_give_up = left_over(offers, plan)
   row.outlook = :can_finish
 }
 
@@ -352,9 +352,9 @@ fn Board.plan_a_start(edit self, line: Line, edit row: Row) {
   set_aside = offers.filter(offer => @taker(offer) is not none)
   plan = assortment.make_a_start(order, kept + set_aside, offers)
   @suggest(row.at, positions_of(plan))
-  row.spares = spares(offers, plan)
+  row.to_give_up = left_over(offers, plan)
 }
 
-fn spares(offers: [Offer], plan: [Offer]) -> List<Chocolate> {
+fn left_over(offers: [Offer], plan: [Offer]) -> List<Chocolate> {
   assortment.unused(assortment.at_hand(offers), plan).map(offer => offer.piece)
 }

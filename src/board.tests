@@ -53,7 +53,7 @@ test "a packer is told to give up a piece that's no use, and not one that their 
     line.put(1, none)
   }
 
-  expect Board(line).rows[1].spares.map(spare => spare.name()) == ["milk mint square"]
+  expect Board(line).rows[1].to_give_up.map(piece => piece.name()) == ["milk mint square"]
 }
 
 test "of two pieces that suit no want, a packer keeps the one that can lie between the others" {
@@ -67,7 +67,8 @@ test "of two pieces that suit no want, a packer keeps the one that can lie betwe
   }
 
   row = Board(line).rows[1]
-  expect row.outlook is :contested and row.spares.map(spare => spare.name()) == ["milk mint star"]
+  expect row.outlook is :contested
+    and row.to_give_up.map(piece => piece.name()) == ["milk mint star"]
 }
 
 // Three packers grab and eat at random, which leaves the belt sparse enough for the slow model.
@@ -196,11 +197,11 @@ fn careless_line(seed: Int) -> Line {
   line
 }
 
-// What a packer has once they've given up their spares.
+// What a packer has once they've given up what the board says to.
 fn kept_by(line: Line, row: Row) -> List<Chocolate> {
   var pieces = pieces_with(line, row.at, [])
-  for spare in row.spares {
-    _ = pieces.remove(pieces.find(spare) else panic("no such spare"))
+  for piece in row.to_give_up {
+    _ = pieces.remove(pieces.find(piece) else panic("no such piece"))
   }
 
   pieces
@@ -238,16 +239,16 @@ fn lacks(order: Order, pieces: [Chocolate]) -> Int {
   order.wants.sum(want => max(want.count - pieces.count(piece => piece.has(want.quality)), 0))
 }
 
-test "a packer who has to wait would lack no less by keeping a spare in place of another piece" {
+test "a packer who has to wait would lack no less by giving up a different piece" {
   line = careless_line(each(0..500))
   for row in Board(line).rows.filter(row => row.outlook is :waiting) {
     order = line.stations[row.at].carton.order
     kept = kept_by(line, row)
-    for spare in row.spares.filter(spare => not order.bans(spare)) {
+    for unwanted in row.to_give_up.filter(piece => not order.bans(piece)) {
       for i in 0..kept.size {
-        instead = kept[..i] + [spare] + kept[i + 1..]
+        instead = kept[..i] + [unwanted] + kept[i + 1..]
         can_be_arranged =
-          2 * instead.count(piece => order.separates(piece, spare)) <= order.size + 1
+          2 * instead.count(piece => order.separates(piece, unwanted)) <= order.size + 1
         expect not can_be_arranged or lacks(order, instead) >= lacks(order, kept)
       }
     }

@@ -35,7 +35,7 @@ pub fn advice(line: Line, board: Board, row: Row) -> Text {
   labels = suggested_labels(line, board, row.at)
   var steps = List<Text>()
   if not labels.is_empty() { steps.push("pack {labels.join(" ")}") }
-  for spare in row.spares { steps.push("give up the {spare.name()}") }
+  for piece in row.to_give_up { steps.push("give up the {piece.name()}") }
   if labels.is_empty() {
     steps.push(if row.outlook is :can_finish { "arrange what's at hand" } else { "wait" })
   }

@@ -845,11 +845,11 @@ test "a shift doesn't go on remembering a connection that has ended" {
 
 // A piece that the packer at a station returned when they were told to give it up. As in a Diary,
 // its tray is known by a count that never repeats.
-data Castoff { guest: GuestId, at: Size, tray: Int }
+data GivenUpPiece { guest: GuestId, at: Size, tray: Int }
 
-fn Castoff.position(self, line: Line) -> Size { line.made.count - @tray }
+fn GivenUpPiece.position(self, line: Line) -> Size { line.made.count - @tray }
 
-fn Castoff.still_counts(self, line: Line) -> Bool {
+fn GivenUpPiece.still_counts(self, line: Line) -> Bool {
   line.station_of(@guest) == @at and line.belt.get(@position(line)) is some(some(_))
 }
 
@@ -862,11 +862,11 @@ fn Game.is_told_to_give_up_hand(edit self, guest: GuestId) -> Bool {
 fn Game.careless_action(self, guest: GuestId, edit rng: random.Rng) -> Action {
   row = @board.rows.first_where(row => @line.station_of(guest) == row.at) else return :join
   slots = @line.stations[row.at].carton.slots
-  spare_slot = slots.find_where(slot => slot is some(piece) and row.spares.has(piece))
+  unwanted_slot = slots.find_where(slot => slot is some(piece) and row.to_give_up.has(piece))
   match rng.below(20) {
     0 if rng.chance(0.2) => :shift
     1..=3 => :pack(rng.between(1, 5))
-    4..=11 if spare_slot is some(slot) => :move(:lift(slot))
+    4..=11 if unwanted_slot is some(slot) => :move(:lift(slot))
     else => @likely_action(guest, edit rng)
   }
 }
@@ -875,7 +875,7 @@ test "through long games, what a packer gave up is suggested to them only as the
   var rng = random.new(1), fates = Map<Text, Int>()
   for seed in 0..40 {
     packers = 1 + seed % 4
-    var kitchen = Kitchen(seed), castoffs = List<Castoff>()
+    var kitchen = Kitchen(seed), given_up = List<GivenUpPiece>()
     var game = Game(Line(List.filled_by(5, _ => kitchen.make_order())), kitchen)
     for _ in 0..packers { _ = game.guests.add() }
     for _ in 0..1000 {
@@ -883,8 +883,8 @@ test "through long games, what a packer gave up is suggested to them only as the
       var action = game.careless_action(guest, edit rng)
 
       // Eating from the box can leave a packer in need of what they gave up.
-      has_castoff = castoffs.any(castoff => castoff.guest == guest)
-      if has_castoff and rng.chance(0.2) { action = :move(:eat(rng.below(4))) }
+      has_given_up = given_up.any(piece => piece.guest == guest)
+      if has_given_up and rng.chance(0.2) { action = :move(:eat(rng.below(4))) }
       is_advised = action is :move(:put_back) and game.is_told_to_give_up_hand(guest)
       var draft = game
       draft.act(guest, action) catch _ { continue }
@@ -892,19 +892,19 @@ test "through long games, what a packer gave up is suggested to them only as the
         at = game.station_of(guest)
         gap = game.line.belt[..5 * at + 10].find_last_where(tray => tray is none)
           else panic("no gap")
-        castoffs.push(Castoff { guest, at, tray: game.line.made.count - gap })
+        given_up.push(GivenUpPiece { guest, at, tray: game.line.made.count - gap })
       }
 
       game = draft
       _ = game.hear(guest)
-      castoffs.retain(castoff => castoff.still_counts(game.line))
-      expect game.line.given_up_by.count(giver => giver is not none) == castoffs.size
-      for castoff in castoffs {
-        position = castoff.position(game.line)
-        expect game.line.given_up_by[position] == castoff.at
+      given_up.retain(piece => piece.still_counts(game.line))
+      expect game.line.given_up_by.count(giver => giver is not none) == given_up.size
+      for piece in given_up {
+        position = piece.position(game.line)
+        expect game.line.given_up_by[position] == piece.at
         taker = game.board.suggested_to[position] else continue
-        expect taker != castoff.at or game.board.hoping_for(position).has(taker)
-        fates.increment(if taker == castoff.at { "an only hope" } else { "for another" })
+        expect taker != piece.at or game.board.hoping_for(position).has(taker)
+        fates.increment(if taker == piece.at { "an only hope" } else { "for another" })
       }
     }
   }
@@ -913,7 +913,7 @@ test "through long games, what a packer gave up is suggested to them only as the
 }
 
 // Ann wants a mint and a dark piece. She has boxed one of three mints, and given up #01.
-fn game_with_castoff() -> Game {
+fn game_with_given_up_piece() -> Game {
   belt = "dark nut star, {"milk nut round, ".repeat(6)}"
     + "milk mint round, milk mint star, milk mint heart"
   var game = Game(line_with([wanting([:filling(:mint), :coat(:dark)])], belt), Kitchen(0))
@@ -923,21 +923,21 @@ fn game_with_castoff() -> Game {
 }
 
 test "a piece that was given up is suggested once it's an only hope" {
-  var game = game_with_castoff()
+  var game = game_with_given_up_piece()
   expect game.enter(ann, "eat 1").contains("Suggested: pack #03 #10 (enough to finish)\n")
   for input in ["take 3", "eat"] { _ = game.enter(ann, input) }
   expect game.enter(ann, "look").ends_with("Suggested: pack #01 #10 (enough to finish)\n")
 }
 
 test "a piece that was given up is suggested again once it's been taken, or its packer has left" {
-  var game = game_with_castoff()
+  var game = game_with_given_up_piece()
   inputs: List<Text> = each(["eat 1", "take 1", "return"], ["eat 1", "leave", "join ann"])
   for input in inputs { _ = game.enter(ann, input) }
   expect game.enter(ann, "look").ends_with("Suggested: pack #01 #10 (enough to finish)\n")
 }
 
 test "if either of two pieces that were given up would do, neither is suggested" {
-  var game = game_with_castoff()
+  var game = game_with_given_up_piece()
   for input in ["take 3", "return"] { _ = game.enter(ann, input) }
   expect game.enter(ann, "eat 1").contains("Suggested: pack #10 (the rest is spoken for)\n")
 }

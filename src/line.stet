@@ -79,7 +79,7 @@ pub type Line {
   pub readonly floor: Pile = Pile {},
   pub readonly boxes_shipped: Size = 0,
   pub readonly speed: Speed = starting_speed,
-  quiet_steps: Size = 0,
+  steps_toward_easing: Size = 0,  // since a box last shipped, or the belt last eased
 
   // For each position, the station whose packer gave up the piece there, and hasn't moved since.
   pub readonly given_up_by: List<Size?>,
@@ -151,10 +151,10 @@ pub fn Line.step(edit self, fresh: Chocolate) {
   _ = @given_up_by.pop()
   @given_up_by.insert(0, none)
 
-  @quiet_steps += 1
-  if @quiet_steps >= steps_before_easing {
+  @steps_toward_easing += 1
+  if @steps_toward_easing >= steps_before_easing {
     @speed = (@speed + starting_speed) / 2
-    @quiet_steps = 0
+    @steps_toward_easing = 0
   }
 }
 
@@ -450,5 +450,5 @@ pub fn Line.ship(edit self, at: Size, take next: Order) {
   @stations[at].carton = Carton(next)
   @boxes_shipped += 1
   @speed = min(@speed + speed_per_box, top_speed)
-  @quiet_steps = 0
+  @steps_toward_easing = 0
 }

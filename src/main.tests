@@ -298,8 +298,8 @@ fn follow_the_board(name: Str, seed: Int) -> Int {
     }
 
     if sight.cut_text("give up the ").1 is some(rest) {
-      spare = rest.cut(',').0.cut('(').0.trim()
-      moves = "eat {sight.cut_text("[{spare}]").0.last_bytes(1)}"
+      piece = rest.cut(',').0.cut('(').0.trim()
+      moves = "eat {sight.cut_text("[{piece}]").0.last_bytes(1)}"
     }
 
     has_shipped = send(name, "ship").contains("* {name} ships box")

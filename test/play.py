@@ -41,8 +41,8 @@ def take_turn(packer):
     if has_shipped:
         return True
 
-    if spare := re.search(r"give up the (\w+ \w+ \w+)", sight):
-        packer.ask(f"eat {row.index(spare[1].split()) + 1}")
+    if unwanted := re.search(r"give up the (\w+ \w+ \w+)", sight):
+        packer.ask(f"eat {row.index(unwanted[1].split()) + 1}")
     elif tray := re.search(r"(#\d\d).*gone in \d  <- for you", sight):
         assert "? Your" not in packer.ask(f"pack {tray[1]}")
     elif "Suggested: arrange" in sight:
