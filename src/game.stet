@@ -11,8 +11,8 @@ import ./line {
   GuestId, Line, Packer, Station, StationCount, has_freed, has_rotated, reach, reach_end,
   station_reaching,
 }
+import ./players { Player, player_named }
 import ./refusals { Refusal }
-import ./scores { key_of }
 import ./shift { RoundLength, Shift }
 import ./shift_view
 import ./station_view { Alert }
@@ -79,29 +79,25 @@ spec fn rotates_on_time(before: Game, after: Line) -> Bool {
 }
 
 // Whether each kept station has the same box and order as before, and is still kept with nobody at
-// it, unless the shift is over or the name that it was kept for is back on the line.
+// it, unless the shift is over or the player that it was kept for is back on the line.
 spec fn honors_kept_stations(before: Line, after: Game) -> Bool {
   every at, station in before.stations {
-    if station.kept_for is some(owner) {
+    if station.kept_for is some(name) {
       after.line.stations.get(at) is some(later)
         and later.carton == station.carton
-        and (later.packer is none or is_worked_as(later, owner))
+        and (later.packer is none or has_player(later, player_named(name)))
         and (later.kept_for == station.kept_for
           or after.shift is none
-          or any other in after.line.stations { is_worked_as(other, owner) })
+          or any other in after.line.stations { has_player(other, player_named(name)) })
     }
   }
 }
 
-spec fn is_worked_as(station: Station, name: Text) -> Bool {
-  station.packer is some(packer) and name.equals_no_case_ascii(packer.name)
-}
-
 fn Game.step(edit self, edit tx: Tx) {
   claim honors_kept_stations(old @line, self)
-  claim every anyone: GuestId { keeps_name(old self, self, anyone) }
+  claim every anyone: GuestId { keeps_guest_bound(old self, self, anyone) }
   claim if (old @line).is_staffed() { rotates_on_time(old self, @line) }
-  claim every player: Text { gain(old self, self, player) == 0 }
+  claim every player: Player { gain(old self, self, player) == 0 }
 
   if not @line.is_staffed() { return }
   @move_belt(edit tx)
@@ -109,10 +105,10 @@ fn Game.step(edit self, edit tx: Tx) {
 }
 
 fn Game.move_belt(edit self, edit tx: Tx) {
-  claim every anyone: GuestId { keeps_name(old self, self, anyone) }
+  claim every anyone: GuestId { keeps_guest_bound(old self, self, anyone) }
   claim @line.stations == old @line.stations
   claim @is_about_to_rotate() == (old self).is_about_to_rotate()
-  claim every player: Text { gain(old self, self, player) == 0 }
+  claim every player: Player { gain(old self, self, player) == 0 }
 
   speed = @line.speed
   @note_spares()
@@ -134,9 +130,9 @@ fn Game.move_belt(edit self, edit tx: Tx) {
 
 // Notes each only hope that the coming step will carry out of someone else's reach.
 fn Game.note_spares(edit self) {
-  claim every anyone: GuestId { keeps_name(old self, self, anyone) }
+  claim every anyone: GuestId { keeps_guest_bound(old self, self, anyone) }
   claim @is_about_to_rotate() == (old self).is_about_to_rotate()
-  claim every player: Text { gain(old self, self, player) == 0 }
+  claim every player: Player { gain(old self, self, player) == 0 }
 
   edit shift = @shift else return
   for at in @line.taken_stations() {
@@ -151,9 +147,9 @@ fn Game.note_spares(edit self) {
 
 fn Game.ring_bell_if_due(edit self, edit tx: Tx) {
   claim honors_kept_stations(old @line, self)
-  claim every anyone: GuestId { keeps_name(old self, self, anyone) }
+  claim every anyone: GuestId { keeps_guest_bound(old self, self, anyone) }
   claim rotates_on_time(old self, @line)
-  claim every player: Text { gain(old self, self, player) == 0 }
+  claim every player: Player { gain(old self, self, player) == 0 }
 
   edit shift = @shift else return
   bell = shift.step() else return
@@ -201,7 +197,15 @@ pub fn Game.connect(edit self, edit tx: Tx) -> GuestId {
   guest
 }
 
-spec fn is_worked_by(station: Station, guest: GuestId) -> Bool {
+spec fn has_player(station: Station, player: Player) -> Bool {
+  station.packer is some(packer) and packer.player() == player
+}
+
+spec fn has_player_at(line: Line, at: Size, player: Player) -> Bool {
+  line.stations.get(at) is some(station) and has_player(station, player)
+}
+
+spec fn has_guest(station: Station, guest: GuestId) -> Bool {
   station.packer is some(packer) and packer.guest == guest
 }
 
@@ -212,7 +216,7 @@ spec fn keeps_to_own(before: Line, after: Line, guest: GuestId) -> Bool {
     and after.stations.size == before.stations.size
     and after.belt.size == before.belt.size
     and (every at, station in before.stations {
-      is_worked_by(station, guest)
+      has_guest(station, guest)
         or (after.stations[at].hand == station.hand
           and after.stations[at].carton == station.carton
           and (station.packer is none or after.stations[at].packer == station.packer))
@@ -220,42 +224,41 @@ spec fn keeps_to_own(before: Line, after: Line, guest: GuestId) -> Bool {
     and every position, tray in before.belt {
       after.belt[position] == tray
         or (before.stations.get(position / reach - 1) is some(station)
-          and is_worked_by(station, guest))
+          and has_guest(station, guest))
     }
 }
 
 // What a player gained from a change, if it was made in a shift and didn't end it.
-spec fn gain(before: Game, after: Game, player: Text) -> Int {
+spec fn gain(before: Game, after: Game, player: Player) -> Int {
   earlier = before.shift else return 0
   later = after.shift else return 0
   later.scores.points(player) - earlier.scores.points(player)
 }
 
-spec fn is_at(line: Line, at: Size, player: Text) -> Bool {
-  line.stations.get(at)?.packer is some(packer) and key_of(packer.name) == player
-}
-
 // Whether a guest has a station in this shift, or has left one, as this player and no other.
-spec fn plays_as(game: Game, guest: GuestId, player: Text) -> Bool {
+spec fn binds_guest_to_player(game: Game, guest: GuestId, player: Player) -> Bool {
   shift = game.shift else return false
   (every station in game.line.stations {
-    if station.packer is some(packer) and packer.guest == guest { key_of(packer.name) == player }
+    if has_guest(station, guest) { has_player(station, player) }
   })
-    and ((any station in game.line.stations { is_worked_by(station, guest) })
-      or (shift.absentees.get(guest) is some(name) and key_of(name) == player))
+    and ((any station in game.line.stations { has_guest(station, guest) })
+      or (shift.absentees.get(guest) is some(name) and player_named(name) == player))
 }
 
-spec fn keeps_name(before: Game, after: Game, guest: GuestId) -> Bool {
-  every player: Text {
-    if plays_as(before, guest, player) { after.shift is none or plays_as(after, guest, player) }
+// Whether a guest is still the player that they were, unless the shift is over.
+spec fn keeps_guest_bound(before: Game, after: Game, guest: GuestId) -> Bool {
+  every player: Player {
+    if binds_guest_to_player(before, guest, player) {
+      after.shift is none or binds_guest_to_player(after, guest, player)
+    }
   }
 }
 
 pub fn Game.disconnect(edit self, edit tx: Tx, guest: GuestId) {
   claim keeps_to_own(old @line, @line, guest)
   claim honors_kept_stations(old @line, self)
-  claim every other: GuestId { other == guest or keeps_name(old self, self, other) }
-  claim every player: Text { gain(old self, self, player) == 0 }
+  claim every other: GuestId { other == guest or keeps_guest_bound(old self, self, other) }
+  claim every player: Player { gain(old self, self, player) == 0 }
 
   if @line.station_of(guest) is some(at) { @leave(edit tx, guest, at) }
   if edit @shift is some(shift) { shift.absentees.remove(guest) }
@@ -265,19 +268,19 @@ pub fn Game.disconnect(edit self, edit tx: Tx, guest: GuestId) {
 pub fn Game.run(edit self, edit tx: Tx, guest: GuestId, request: Command) {
   claim keeps_to_own(old @line, @line, guest)
   claim honors_kept_stations(old @line, self)
-  claim every anyone: GuestId { keeps_name(old self, self, anyone) }
+  claim every anyone: GuestId { keeps_guest_bound(old self, self, anyone) }
   claim if request is not (:ship | :fill | :move(:pick_up(_) | :pack(_, _))) {
-    every player: Text { gain(old self, self, player) == 0 }
+    every player: Player { gain(old self, self, player) == 0 }
   }
 
   claim if request is :fill {
-    every player: Text { gain(old self, self, player) >= 0 }
+    every player: Player { gain(old self, self, player) >= 0 }
   }
 
   // Nothing that someone else does can lower a player's score.
-  claim every player: Text {
+  claim every player: Player {
     gain(old self, self, player) >= 0
-      or ((old @line).station_of(guest) is some(at) and is_at(old @line, at, player))
+      or ((old @line).station_of(guest) is some(at) and has_player_at(old @line, at, player))
   }
 
   match request {
@@ -307,10 +310,10 @@ fn Game.look(edit self, edit tx: Tx, guest: GuestId) {
 
 fn Game.join(edit self, edit tx: Tx, packer: Packer, wanted: Size?) {
   claim honors_kept_stations(old @line, self)
-  claim every anyone: GuestId { keeps_name(old self, self, anyone) }
+  claim every anyone: GuestId { keeps_guest_bound(old self, self, anyone) }
 
   if @shift is some(shift) and shift.absentees.get(packer.guest) is some(name) {
-    if key_of(name) != key_of(packer.name) { fail Refusal.name_fixed(name) }
+    if player_named(name) != packer.player() { fail Refusal.name_fixed(name) }
   }
 
   at = @line.join(packer, wanted)
@@ -328,7 +331,7 @@ fn Game.join(edit self, edit tx: Tx, packer: Packer, wanted: Size?) {
 fn Game.leave(edit self, edit tx: Tx, guest: GuestId, at: Size) {
   proved require @line.station_of(guest) == some(at)
   claim honors_kept_stations(old @line, self)
-  claim every anyone: GuestId { keeps_name(old self, self, anyone) }
+  claim every anyone: GuestId { keeps_guest_bound(old self, self, anyone) }
 
   name = @line.name_at(at)
   @guests.announce(edit tx, "* {name} leaves station {at + 1}.")
@@ -347,7 +350,7 @@ fn Game.leave(edit self, edit tx: Tx, guest: GuestId, at: Size) {
 
 fn Game.move(edit self, edit tx: Tx, guest: GuestId, move: Move) {
   claim honors_kept_stations(old @line, self)
-  claim every anyone: GuestId { keeps_name(old self, self, anyone) }
+  claim every anyone: GuestId { keeps_guest_bound(old self, self, anyone) }
   claim keeps_to_own(old @line, @line, guest)
 
   at = @station_of(guest)
@@ -394,10 +397,10 @@ spec fn keeps_boxed_pieces(before: Line, after: Line) -> Bool {
 // Each piece that's packed can change what the board suggests next.
 fn Game.fill(edit self, edit tx: Tx, guest: GuestId) {
   claim honors_kept_stations(old @line, self)
-  claim every anyone: GuestId { keeps_name(old self, self, anyone) }
+  claim every anyone: GuestId { keeps_guest_bound(old self, self, anyone) }
   claim keeps_to_own(old @line, @line, guest)
   claim keeps_boxed_pieces(old @line, @line)
-  claim every player: Text { gain(old self, self, player) >= 0 }
+  claim every player: Player { gain(old self, self, player) >= 0 }
 
   // Each piece is suggested to this packer at the moment that it's taken.
   claim before Line.pick_up(line, at, tray) {
@@ -418,7 +421,7 @@ fn Game.fill(edit self, edit tx: Tx, guest: GuestId) {
   var labels = List<Text>()
   while @next_to_pack(at) is some(position) {
     // Only a snatch lowers a score, and following a fresh suggestion is never one.
-    invariant every player: Text { gain(old self, self, player) >= 0 }
+    invariant every player: Player { gain(old self, self, player) >= 0 }
     invariant (@shift is none) == (old @shift is none)
 
     proof a_suggestion_is_no_snatch(self, at, position)
@@ -453,11 +456,11 @@ spec fn is_snatch(line: Line, board: Board, at: Size, tray: Int) -> Bool {
 
 // Taking someone else's only hope is allowed, but everyone hears of it.
 fn Game.pick_up(edit self, edit tx: Tx, edit line: Line, at: Size, tray: Int) {
-  claim every player: Text {
+  claim every player: Player {
     if succeeds and old @shift is some(shift) {
       gain(old self, self, player)
         == Int(shift.scores.is_owed(player, tray, line.name_at(at)))
-          - 2 * Int(is_at(line, at, player) and is_snatch(line, @board, at, tray))
+          - 2 * Int(has_player_at(line, at, player) and is_snatch(line, @board, at, tray))
     }
   }
 
@@ -481,11 +484,11 @@ fn Game.pick_up(edit self, edit tx: Tx, edit line: Line, at: Size, tray: Int) {
 
 fn Game.ship(edit self, edit tx: Tx, guest: GuestId) {
   claim honors_kept_stations(old @line, self)
-  claim every anyone: GuestId { keeps_name(old self, self, anyone) }
-  claim every player: Text {
+  claim every anyone: GuestId { keeps_guest_bound(old self, self, anyone) }
+  claim every player: Player {
     if @shift is not none and (old @line).station_of(guest) is some(at) {
       gain(old self, self, player)
-        == if is_at(old @line, at, player) {
+        == if has_player_at(old @line, at, player) {
           @line.shipped.count - old @line.shipped.count
         } else {
           0

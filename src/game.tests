@@ -121,7 +121,7 @@ type Action =
   | pack(offset: Slot)
   | move(Move)
 
-type Player = Int where 0 <= it <= 2
+type Actor = Int where 0 <= it <= 2
 
 fn Game.act(edit self, guest: GuestId, action: Action) {
   var tx = Tx.for_test()
@@ -143,7 +143,7 @@ fn Game.act(edit self, guest: GuestId, action: Action) {
 }
 
 test "whatever players do, nothing panics and the board is up to date" (
-  actions: List<(Player, Action)>,
+  actions: List<(Actor, Action)>,
 ) {
   var game =
     game_with("white mint star, milk mint star, dark nut heart, milk nut star, dark mint star")

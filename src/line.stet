@@ -1,6 +1,7 @@
 // The packing line and its rules. Stations and belt positions count from 0, at the kitchen's end.
 import ./carton { Carton, Order, meets }
 import ./chocolate { Chocolate }
+import ./players { Player, player_named }
 import ./refusals { Refusal }
 
 part proofs/line
@@ -27,6 +28,8 @@ pub type GuestId = Int
 
 pub data Packer { guest: GuestId, name: Text }
 
+pub fn Packer.player(self) -> Player { player_named(@name) }
+
 pub data Station {
   packer: Packer? = none,
   kept_for: Text? = none,  // the name of a packer who has left it, and may come back
@@ -36,8 +39,8 @@ pub data Station {
 
 pub fn Station.is_free(self) -> Bool { @packer is none and @kept_for is none }
 
-fn Station.is_kept_for(self, name: Str) -> Bool {
-  @kept_for is some(owner) and owner.equals_no_case_ascii(name)
+fn Station.is_kept_for(self, player: Player) -> Bool {
+  @kept_for is some(name) and player_named(name) == player
 }
 
 // Chocolates that only need counting. Just the proofs know which ones they are.
@@ -188,23 +191,22 @@ pub fn Line.station_of(self, guest: GuestId) -> Size? {
   @stations.find_where(station => station.packer is some(packer) and packer.guest == guest)
 }
 
-fn Line.has_name(self, name: Str) -> Bool {
-  @stations.any(
-    station => station.packer is some(packer) and packer.name.equals_no_case_ascii(name)
-  )
+fn Line.has_player(self, player: Player) -> Bool {
+  @stations.any(station => station.packer is some(packer) and packer.player() == player)
 }
 
 // Puts a packer at the station they want, or else the one that's kept for them, or else the first
 // free one, and returns it.
 pub fn Line.join(edit self, take packer: Packer, wanted: Size?) -> Size {
   if @station_of(packer.guest) is not none { fail Refusal.already_joined }
-  if @has_name(packer.name) { fail Refusal.name_taken }
-  kept = @stations.find_where(station => station.is_kept_for(packer.name))
+  player = packer.player()
+  if @has_player(player) { fail Refusal.name_taken }
+  kept = @stations.find_where(station => station.is_kept_for(player))
   first_free = @stations.find_where(station => station.is_free())
   at = wanted else kept else first_free else fail Refusal.line_full
   if at >= @stations.size { fail Refusal.no_such_station }
   if @stations[at].packer is not none { fail Refusal.station_taken }
-  if @stations[at].kept_for is some(owner) and kept != at { fail Refusal.station_kept(owner) }
+  if @stations[at].kept_for is some(name) and kept != at { fail Refusal.station_kept(name) }
 
   if kept is some(own) { @stations[own].kept_for = none }
   @stations[at].packer = packer

@@ -1,5 +1,6 @@
-// The scores of one shift. They belong to names, and not to stations or connections.
+// The scores of one shift. They belong to players, and not to stations or connections.
 import shared_state { Table, Visitor }
+import ./players { Player, player_named }
 
 const snatch_cost = 2
 
@@ -27,11 +28,10 @@ fn Tally.is_listed(self) -> Bool {
 }
 
 // A piece that one packer let by for another. It counts if the other is the next to take it.
-data Spare { sparer: Text, hopeful: Text }
+data Spare { sparer: Player, hopeful: Player }
 
-// Each player is known by the key of their name.
 pub type Scores {
-  tallies: Table<Text, Tally> = Table(),
+  tallies: Table<Player, Tally> = Table(),
   pending: Table<Int, List<Spare>> = Table(),  // by tray number, and then oldest first
 }
   claim every tray: Int {
@@ -40,22 +40,20 @@ pub type Scores {
     }
   }
 
-// Names that differ only by case are the same player's.
-pub fn key_of(name: Str) -> Text { name.lower_ascii() }
-
-pub spec fn Scores.points(self, key: Text) -> Int { @tallies.get(key)?.points() else 0 }
+pub spec fn Scores.points(self, player: Player) -> Int { @tallies.get(player)?.points() else 0 }
 
 // Whether a player will earn a spare if this taker is the next to take the piece on this tray.
-pub spec fn Scores.is_owed(self, key: Text, tray: Int, taker: Str) -> Bool {
-  @pending.get(tray) is some(spares) and spares.has(Spare { sparer: key, hopeful: key_of(taker) })
+pub spec fn Scores.is_owed(self, player: Player, tray: Int, taker: Str) -> Bool {
+  @pending.get(tray) is some(spares)
+    and spares.has(Spare { sparer: player, hopeful: player_named(taker) })
 }
 
 pub fn Scores.new(names: [Text]) -> Scores {
-  claim every key: Text { result.points(key) == 0 }
+  claim every player: Player { result.points(player) == 0 }
 
   var scores = Scores {}
   for name in names {
-    scores.tallies.put(key_of(name), Tally { name, is_latecomer: false })
+    scores.tallies.put(player_named(name), Tally { name, is_latecomer: false })
   }
 
   scores
@@ -67,39 +65,39 @@ pub fn Scores.visit_tables(edit self, edit visitor: Visitor) {
 }
 
 pub fn Scores.join(edit self, name: Str) {
-  claim every player: Text { @points(player) == (old self).points(player) }
+  claim every player: Player { @points(player) == (old self).points(player) }
 
-  edit tally = @tallies.get_or_insert(key_of(name), Tally { name, is_latecomer: true })
+  edit tally = @tallies.get_or_insert(player_named(name), Tally { name, is_latecomer: true })
   tally.name = name
   tally.has_left = false
 }
 
 pub fn Scores.leave(edit self, name: Str) {
-  claim every player: Text { @points(player) == (old self).points(player) }
+  claim every player: Player { @points(player) == (old self).points(player) }
 
-  key = key_of(name)
-  @tallies.at_to_edit(key).has_left = true
+  player = player_named(name)
+  @tallies.at_to_edit(player).has_left = true
 
   // Otherwise, coming and going under new names would fill the table.
-  is_sparing = @pending.any((_, spares) => spares.any(spare => spare.sparer == key))
-  if not is_sparing and not @tallies.at(key).is_listed() { @tallies.remove(key) }
+  is_sparing = @pending.any((_, spares) => spares.any(spare => spare.sparer == player))
+  if not is_sparing and not @tallies.at(player).is_listed() { @tallies.remove(player) }
 }
 
 // Whether this player had a station when the shift began.
 pub fn Scores.is_starter(self, name: Str) -> Bool {
-  @tallies.get(key_of(name)) is some(tally) and not tally.is_latecomer
+  @tallies.get(player_named(name)) is some(tally) and not tally.is_latecomer
 }
 
 pub fn Scores.ship(edit self, name: Str, pieces: Size) {
-  edit tally = @tallies.at_to_edit(key_of(name))
+  edit tally = @tallies.at_to_edit(player_named(name))
   tally.boxes += 1
   tally.pieces += pieces
 }
 
-pub fn Scores.snatch(edit self, name: Str) { @tallies.at_to_edit(key_of(name)).snatches += 1 }
+pub fn Scores.snatch(edit self, name: Str) { @tallies.at_to_edit(player_named(name)).snatches += 1 }
 
 pub fn Scores.let_by(edit self, tray: Int, sparer: Str, hopeful: Str) {
-  spare = Spare { sparer: key_of(sparer), hopeful: key_of(hopeful) }
+  spare = Spare { sparer: player_named(sparer), hopeful: player_named(hopeful) }
   @pending.get_or_insert(tray, []).push_unique(spare)
 }
 
@@ -108,8 +106,8 @@ pub fn Scores.forget_tray(edit self, tray: Int) { @pending.remove(tray) }
 
 // Settles the spares on a piece that's been taken, and returns the names of those who earned one.
 pub fn Scores.settle(edit self, tray: Int, taker: Str) -> List<Text> {
-  claim every key: Text {
-    @points(key) == (old self).points(key) + Int((old self).is_owed(key, tray, taker))
+  claim every player: Player {
+    @points(player) == (old self).points(player) + Int((old self).is_owed(player, tray, taker))
   }
 
   claim not @pending.has(tray)
@@ -118,13 +116,13 @@ pub fn Scores.settle(edit self, tray: Int, taker: Str) -> List<Text> {
   @pending.remove(tray)
   var thanked = List<Text>()
   for index, spare in spares {
-    invariant every key: Text {
-      @points(key)
-        == (old self).points(key)
-          + spares[..index].count_of(Spare { sparer: key, hopeful: key_of(taker) })
+    invariant every player: Player {
+      @points(player)
+        == (old self).points(player)
+          + spares[..index].count_of(Spare { sparer: player, hopeful: player_named(taker) })
     }
 
-    if spare.hopeful != key_of(taker) { continue }
+    if spare.hopeful != player_named(taker) { continue }
     edit tally = @tallies.at_to_edit(spare.sparer)
     tally.spares += 1
     thanked.push(tally.name)
@@ -135,9 +133,9 @@ pub fn Scores.settle(edit self, tray: Int, taker: Str) -> List<Text> {
 
 // The highest score comes first, and ties are in order of name.
 pub fn Scores.ranked(self) -> List<Tally> {
-  var keys = @tallies.keys_where((_, tally) => tally.is_listed())
-  keys.sort()
-  var tallies = keys.map(key => copy @tallies.at(key))
+  var listed = @tallies.keys_where((_, tally) => tally.is_listed())
+  listed.sort()
+  var tallies = listed.map(player => copy @tallies.at(player))
   tallies.sort_by_int(tally => -tally.score())
   tallies
 }

@@ -1,8 +1,8 @@
 part of game
 
-pub proof fn a_packer_plays_as_their_name(game: Game, at: Size, packer: Packer) {
+pub proof fn a_packers_guest_is_bound_to_their_player(game: Game, at: Size, packer: Packer) {
   require game.shift is not none, game.line.stations.get(at)?.packer == some(packer)
-  claim plays_as(game, packer.guest, key_of(packer.name))
+  claim binds_guest_to_player(game, packer.guest, packer.player())
 }
 
 proof fn a_suggestion_is_no_snatch(game: Game, at: Size, position: Size) {
