@@ -8,8 +8,8 @@ import ./command { Command, Move }
 import ./guests { Guests }
 import ./kitchen { Kitchen }
 import ./line {
-  GuestId, Line, Packer, Station, StationCount, has_freed, has_rotated, reach, reach_end,
-  station_reaching,
+  GuestId, Line, Packer, Station, StationCount, has_freed, has_rotated, keeps_to_station, reach,
+  reach_end, station_reaching,
 }
 import ./players { Player, player_named }
 import ./refusals { Refusal }
@@ -354,15 +354,33 @@ fn Game.move(edit self, edit tx: Tx, guest: GuestId, move: Move) {
   claim keeps_to_own(old @line, @line, guest)
 
   at = @station_of(guest)
+  @make_move(edit tx, guest, at, move)
+  @guests.tell(edit tx, guest, station_view.bench(@line, @board, at))
+  @send_new_alerts(edit tx)
+}
 
-  // A move can be refused partway, so the line and its board are only replaced once it's made.
+// A move can be refused partway, so it's made on a copy of the line. Until that replaces the
+// game's, `@line` and `@board` are both as they were before the move.
+fn Game.make_move(edit self, edit tx: Tx, guest: GuestId, at: Size, move: Move) {
+  proved require at < @line.stations.size
+  claim keeps_to_station(old @line, @line, at) and keeps_staff(old self, self)
+  claim if fails { identical(self, old self) }
+  claim if succeeds and move is :pack(_, none) {
+    @line.stations[at].hand is none and keeps_boxed_pieces(old @line, @line)
+  }
+
+  claim if succeeds and move is :pick_up(tray) | :pack(tray, _) {
+    scores_a_take(old self, self, at, tray)
+  }
+
   var line = @line
   match move {
-    :pick_up(tray) => @pick_up(edit tx, edit line, at, tray)
+    :pick_up(tray) => @note_take(edit tx, at, line.pick_up(at, tray))
     :put(slot) => line.put(at, slot)
     :pack(tray, slot) => {
-      @pick_up(edit tx, edit line, at, tray)
+      position = line.pick_up(at, tray)
       line.put(at, slot)
+      @note_take(edit tx, at, position)
     }
     :lift(slot) => line.lift(at, slot)
     :swap_slots(one, other) => line.swap_slots(at, one, other)
@@ -380,8 +398,16 @@ fn Game.move(edit self, edit tx: Tx, guest: GuestId, move: Move) {
 
   @line = line
   @board = Board(@line)
-  @guests.tell(edit tx, guest, station_view.bench(@line, @board, at))
-  @send_new_alerts(edit tx)
+}
+
+// Whether nobody has come, gone or moved, and no shift has begun or ended.
+spec fn keeps_staff(before: Game, after: Game) -> Bool {
+  identical(after.shift?.absentees, before.shift?.absentees)
+    and every at, station in before.line.stations {
+      after.line.stations.get(at) is some(later)
+        and later.packer == station.packer
+        and later.kept_for == station.kept_for
+    }
 }
 
 // Whether every piece that was in a box is still in the same slot.
@@ -420,16 +446,15 @@ fn Game.fill(edit self, edit tx: Tx, guest: GuestId) {
 
   var labels = List<Text>()
   while @next_to_pack(at) is some(position) {
+    invariant @line.stations[at].hand is none
+    invariant keeps_to_station(old @line, @line, at) and keeps_staff(old self, self)
+    invariant keeps_boxed_pieces(old @line, @line)
+
     // Only a snatch lowers a score, and following a fresh suggestion is never one.
     invariant every player: Player { gain(old self, self, player) >= 0 }
-    invariant (@shift is none) == (old @shift is none)
 
     proof a_suggestion_is_no_snatch(self, at, position)
-    var line = @line
-    @pick_up(edit tx, edit line, at, line.tray_number(position))
-    line.put(at, none)
-    @line = line
-    @board = Board(@line)
+    @make_move(edit tx, guest, at, :pack(@line.tray_number(position), none))
     labels.push(view.tray_label(@line, position))
   }
 
@@ -454,29 +479,36 @@ spec fn is_snatch(line: Line, board: Board, at: Size, tray: Int) -> Bool {
   }
 }
 
-// Taking someone else's only hope is allowed, but everyone hears of it.
-fn Game.pick_up(edit self, edit tx: Tx, edit line: Line, at: Size, tray: Int) {
-  claim every player: Player {
-    if succeeds and old @shift is some(shift) {
-      gain(old self, self, player)
-        == Int(shift.scores.is_owed(player, tray, line.name_at(at)))
-          - 2 * Int(has_player_at(line, at, player) and is_snatch(line, @board, at, tray))
+// Whether a take cost the taker 2 exactly if it was a snatch, and paid 1 to each player who had let
+// that piece by for them.
+spec fn scores_a_take(before: Game, after: Game, at: Size, tray: Int) -> Bool {
+  every player: Player {
+    if before.shift is some(shift) and before.line.stations.get(at)?.packer is some(taker) {
+      gain(before, after, player)
+        == Int(shift.scores.is_owed(player, tray, taker.name))
+          - 2 * Int(taker.player() == player and is_snatch(before.line, before.board, at, tray))
     }
   }
+}
 
-  position = line.pick_up(at, tray)
-  name = line.name_at(at)
-  news = "* {name} takes {view.tray_label(line, position)}"
+// Announces and scores a take. Taking someone else's only hope is allowed, but everyone hears.
+fn Game.note_take(edit self, edit tx: Tx, at: Size, position: Size) {
+  // The game's belt still has the piece, so its board still shows whose only hope that is.
+  proved require @line.belt.get(position) is some(some(_))
+  claim scores_a_take(old self, self, at, (old @line).tray_number(position))
+
+  name = @line.name_at(at)
+  news = "* {name} takes {view.tray_label(@line, position)}"
   hopefuls = @board.hoping_for(position)
   victims = hopefuls.filter(other => other != at)
   if not victims.is_empty() {
-    owners = victims.map(victim => "{line.name_at(victim)}'s").join(" and ")
+    owners = victims.map(victim => "{@line.name_at(victim)}'s").join(" and ")
     @guests.announce(edit tx, "{news}, which was {owners} only hope!")
   }
 
   edit shift = @shift else return
   if not hopefuls.is_empty() and not hopefuls.has(at) { shift.scores.snatch(name) }
-  sparers = shift.scores.settle(tray, name)
+  sparers = shift.scores.settle(@line.tray_number(position), name)
   if not sparers.is_empty() {
     @guests.announce(edit tx, "{news}, with thanks to {sparers.join(" and ")}.")
   }

@@ -314,7 +314,7 @@ pub fn Line.name_at(self, at: Size) -> Text {
 
 // Whether a move left alone the other stations, the belt that this one can't reach, and the record
 // of what has left the kitchen.
-spec fn keeps_to_station(before: Line, after: Line, at: Int) -> Bool {
+pub spec fn keeps_to_station(before: Line, after: Line, at: Int) -> Bool {
   identical(after.made, before.made)
     and after.stations.size == before.stations.size
     and after.belt.size == before.belt.size
