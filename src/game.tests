@@ -6,12 +6,29 @@ import ./samples { line_with, wanting }
 const ann = 0
 const bob = 1
 
+fn Game.add_guests(edit self, count: Size) -> List<GuestId> {
+  List.filled_by(count, _ => @guests.add())
+}
+
+// A game with a packer for each order: Ann, Bob and then Cy. `belt` lists the pieces from the
+// kitchen on, and the seed decides those that follow.
+fn staffed_game(orders: [Order], belt: Str, seed: Int = 0) -> Game {
+  var game = Game(line_with(orders, belt), Kitchen(seed))
+  _ = game.add_guests(orders.size)
+  game
+}
+
 // Ann wants a mint and Bob a dark piece. The kitchen's next two pieces are neither.
 fn game_on(belt: Str) -> Game {
-  orders = [wanting([:filling(:mint)]), wanting([:coat(:dark)])]
-  var game = Game(line_with(orders, belt), Kitchen(0))
-  for _ in orders { _ = game.guests.add() }
-  game
+  staffed_game([wanting([:filling(:mint)]), wanting([:coat(:dark)])], belt)
+}
+
+// The start of a long game. It has the kitchen's own orders, an empty belt and no packers yet.
+fn long_game(seed: Int, stations: StationCount, guests: Size) -> (Game, List<GuestId>) {
+  var kitchen = Kitchen(seed)
+  var game = Game(Line(List.filled_by(stations, _ => kitchen.make_order())), kitchen)
+  added = game.add_guests(guests)
+  (game, added)
 }
 
 // `in_reach` is what Ann can reach, and milk nuts follow it.
@@ -142,6 +159,14 @@ fn Game.act(edit self, guest: GuestId, action: Action) {
   @run(edit tx, guest, request)
 }
 
+// Acts on a draft, as the server does, and keeps it unless the action is refused.
+fn Game.try_to_act(edit self, guest: GuestId, action: Action) -> Bool {
+  var draft = self
+  draft.act(guest, action) catch _ { return false }
+  self = draft
+  true
+}
+
 test "whatever players do, nothing panics and the board is up to date" (
   actions: List<(Actor, Action)>,
 ) {
@@ -149,9 +174,7 @@ test "whatever players do, nothing panics and the board is up to date" (
     game_with("white mint star, milk mint star, dark nut heart, milk nut star, dark mint star")
   _ = game.guests.add()
   for (guest, action) in actions {
-    var draft = game
-    draft.act(guest, action) catch _ { continue }
-    game = draft
+    if not game.try_to_act(guest, action) { continue }
     expect game.board == Board(game.line)
     expect game.line.is_staffed() or game.alerts.is_empty()
     expect game.line.is_staffed() or game.shift is none
@@ -208,17 +231,13 @@ fn Game.likely_action(self, guest: GuestId, edit rng: random.Rng) -> Action {
 
 test "through a long game, packers hear of each arrival and each new only hope, and of no other" {
   seed = each(0..6)
-  var kitchen = Kitchen(seed), rng = random.stream(seed, 1)
-  var game = Game(Line(List.filled_by(6, _ => kitchen.make_order())), kitchen)
-  guests = List.filled_by(6, _ => game.guests.add())
-  var alert_count = 0
+  var (game, guests) = long_game(seed, stations: 6, guests: 6)
+  var rng = random.stream(seed, 1), alert_count = 0
   for _ in 0..1200 {
     actor = rng.below(6)
     action = game.likely_action(actor, edit rng)
     known = guests.map(guest => game.due_alerts(guest))
-    var draft = game
-    draft.act(actor, action) catch _ { continue }
-    game = draft
+    if not game.try_to_act(actor, action) { continue }
     expect game.board == Board(game.line)
     for guest in guests {
       heard = game.hear(guest).lines().map(row => Text(row))
@@ -353,8 +372,7 @@ const seed_without_dark = 56  // None of this kitchen's first six pieces is dark
 fn game_with_hope_for_cy(shift: Str = "shift") -> Game {
   (mint, dark) = (wanting([:filling(:mint)]), wanting([:coat(:dark)]))
   belt = "{"milk nut round, ".repeat(9)} dark nut star"
-  var game = Game(line_with([mint, mint, dark], belt), Kitchen(seed_without_dark))
-  for _ in 0..3 { _ = game.guests.add() }
+  var game = staffed_game([mint, mint, dark], belt, seed_without_dark)
   _ = game.enter(ann, shift)
   game
 }
@@ -548,12 +566,10 @@ fn Game.greedy_action(self, guest: GuestId, edit rng: random.Rng) -> Action {
 
 test "through many shifts, the standings, thanks and bells are those of the slow model" {
   seed = each(0..4)
-  var kitchen = Kitchen(seed), rng = random.stream(seed, 1)
-  var game = Game(Line(List.filled_by(6, _ => kitchen.make_order())), kitchen)
-  var guests = List.filled_by(5, _ => game.guests.add())
+  var (game, guests) = long_game(seed, stations: 6, guests: 5)
   onlooker = game.guests.add()
   names: List<Text> = ["ann", "Ann", "bob", "BOB", "cy", "Cy", "Dee", "eve", "flo", "9"]
-  var all_heard = ""
+  var rng = random.stream(seed, 1), all_heard = ""
   for round_length in [30, 1, 7, 40, 2, 12, 25, 4, 18, 40] {
     for player, guest in guests {
       _ = game.enter(guest, "join {names[2 * player]}") catch _ { continue }
@@ -573,18 +589,17 @@ test "through many shifts, the standings, thanks and bells are those of the slow
 
       actor = guests[player]
       action = game.greedy_action(actor, edit rng)
-      var draft = game
+      before = game
       first_new = diary.entries.size
       if action is :join {
         name = names[rng.below(names.size)]
-        _ = draft.enter(actor, "join {name} {rng.between(1, 6)}") catch _ { continue }
+        _ = game.enter(actor, "join {name} {rng.between(1, 6)}") catch _ { continue }
         diary.entries.push(:joined(name))
       } else {
-        draft.act(actor, action) catch _ { continue }
-        diary.write(game, actor, action)
+        if not game.try_to_act(actor, action) { continue }
+        diary.write(before, actor, action)
       }
 
-      game = draft
       heard = game.hear(onlooker)
       all_heard.add(heard)
       sparers = if diary.entries.size > first_new { diary.sparers(first_new) } else { [] }
@@ -629,8 +644,7 @@ test "fill sends no alert for an only hope that came and went between its pieces
   mint = Want { count: 2, quality: :filling(:mint) }
   orders = [Order { size: 2, wants: [mint] }, wanting([:coat(:dark)])]
   belt = "{"milk nut round, ".repeat(5)} dark mint star, dark mint heart"
-  var game = Game(line_with(orders, belt), Kitchen(0))
-  for _ in orders { _ = game.guests.add() }
+  var game = staffed_game(orders, belt)
   expect game.enter(ann, "fill") == """
     * ann takes #02, which was bob's only hope!
     Packed #01 #02.
@@ -690,10 +704,8 @@ fn Game.check_fill(edit self, packer: GuestId, guests: [GuestId]) -> Text {
 
 // Plays a long game in which each `fill` is checked, and returns all the replies to them.
 fn play_with_fill(seed: Int, is_scored: Bool) -> Text {
-  var kitchen = Kitchen(seed), rng = random.stream(seed, 1)
-  var game = Game(Line(List.filled_by(6, _ => kitchen.make_order())), kitchen)
-  guests = List.filled_by(7, _ => game.guests.add())
-  var replies = ""
+  var (game, guests) = long_game(seed, stations: 6, guests: 7)
+  var rng = random.stream(seed, 1), replies = ""
   for _ in 0..2000 {
     actor = rng.below(guests.size)
     var action = game.greedy_action(actor, edit rng)
@@ -704,9 +716,7 @@ fn play_with_fill(seed: Int, is_scored: Bool) -> Text {
       if action is :pack(_) { continue }
     }
 
-    var draft = game
-    draft.act(actor, action) catch _ { continue }
-    game = draft
+    _ = game.try_to_act(actor, action)
   }
 
   replies
@@ -792,9 +802,8 @@ fn Roster.note_departure(edit self, line: Line, guest: GuestId) {
 
 test "however packers come and go, their stations and names are those of the slow model" {
   seed = each(0..4)
-  var kitchen = Kitchen(seed), rng = random.stream(seed, 1)
-  var game = Game(Line(List.filled_by(4, _ => kitchen.make_order())), kitchen)
-  var guests = List.filled_by(6, _ => game.guests.add()), roster = Roster {}, replies = ""
+  var (game, guests) = long_game(seed, stations: 4, guests: 6)
+  var rng = random.stream(seed, 1), roster = Roster {}, replies = ""
   names: List<Text> = ["ann", "Ann", "bob", "BOB", "cy", "Cy", "Dee", "eve"]
   for _ in 0..3000 {
     actor = rng.below(guests.size)
@@ -874,28 +883,24 @@ fn Game.careless_action(self, guest: GuestId, edit rng: random.Rng) -> Action {
 test "through long games, what a packer gave up is suggested to them only as their only hope" {
   var rng = random.new(1), fates = Map<Text, Int>()
   for seed in 0..40 {
-    packers = 1 + seed % 4
-    var kitchen = Kitchen(seed), given_up = List<GivenUpPiece>()
-    var game = Game(Line(List.filled_by(5, _ => kitchen.make_order())), kitchen)
-    for _ in 0..packers { _ = game.guests.add() }
+    var (game, guests) = long_game(seed, stations: 5, guests: 1 + seed % 4)
+    var given_up = List<GivenUpPiece>()
     for _ in 0..1000 {
-      guest = rng.below(packers)
+      guest = guests[rng.below(guests.size)]
       var action = game.careless_action(guest, edit rng)
 
       // Eating from the box can leave a packer in need of what they gave up.
       has_given_up = given_up.any(piece => piece.guest == guest)
       if has_given_up and rng.chance(0.2) { action = :move(:eat(rng.below(4))) }
       is_advised = action is :move(:put_back) and game.is_told_to_give_up_hand(guest)
-      var draft = game
-      draft.act(guest, action) catch _ { continue }
+      belt_before = game.line.belt
+      if not game.try_to_act(guest, action) { continue }
       if is_advised {
         at = game.station_of(guest)
-        gap = game.line.belt[..5 * at + 10].find_last_where(tray => tray is none)
-          else panic("no gap")
+        gap = belt_before[..5 * at + 10].find_last_where(tray => tray is none) else panic("no gap")
         given_up.push(GivenUpPiece { guest, at, tray: game.line.made.count - gap })
       }
 
-      game = draft
       _ = game.hear(guest)
       given_up.retain(piece => piece.still_counts(game.line))
       expect game.line.given_up_by.count(giver => giver is not none) == given_up.size
@@ -916,8 +921,7 @@ test "through long games, what a packer gave up is suggested to them only as the
 fn game_with_given_up_piece() -> Game {
   belt = "dark nut star, {"milk nut round, ".repeat(6)}"
     + "milk mint round, milk mint star, milk mint heart"
-  var game = Game(line_with([wanting([:filling(:mint), :coat(:dark)])], belt), Kitchen(0))
-  _ = game.guests.add()
+  var game = staffed_game([wanting([:filling(:mint), :coat(:dark)])], belt)
   for input in ["pack 2", "take 1", "return"] { _ = game.enter(ann, input) }
   game
 }
