@@ -35,6 +35,38 @@ fn suggestion_in(reply: Str) -> Str {
   (reply.cut_text("Suggested: ").1 else panic("nothing is suggested")).cut('\n').0
 }
 
+test "README.md's first box ships as shown, even if the belt steps twice first" with scenarios {
+  steps = each(0, 1, 2)
+  with_server(seed: 38293, () => {
+    _ = receive("ann")
+    expect send("ann", "join ann") == """
+      * ann steps up to station 1.
+      STATION 1: ann
+      In reach:
+        #40 milk nut square      gone in 5  <- for you
+        #39 white toffee square  gone in 4  <- for you
+        #38 milk nut square      gone in 3  <- for you
+        #37 white nut round      gone in 2
+        #36 white mint star      gone in 1
+      Order: 3 pieces, 2+ milk, 2+ square, no mint, no matching fillings side by side
+      Box: 1[ ] 2[ ] 3[ ]
+        3 slots to fill; lacks 2 milk, 2 square
+      Suggested: pack #38 #39 #40 (enough to finish)
+
+      """
+    wait(steps * step)
+    expect receive("ann").count("> #") == steps
+    expect send("ann", "fill") == """
+      Packed #38 #39 #40.
+      Box: 1[milk nut square] 2[white toffee square] 3[milk nut square]
+        Ready! Type `ship`.
+
+      """
+    expect send("ann", "ship")
+      .starts_with("* ann ships box 1! The belt is up to 17 steps a minute.\nSTATION 1: ann\n")
+  })
+}
+
 test "players join and leave at will" with scenarios {
   with_server(stations: 3, () => {
     expect receive("ann").starts_with("DOWN THE CHOCOLATE BELT\n")
